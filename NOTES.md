@@ -1,0 +1,14 @@
+# Notes
+
+## Open questions about the spec
+- **May a fine value be negative?** The spec doesn't say, and accounts can be negative, so here it may. As in any Denton benchmarking, the path can dip below zero where a very small total sits beside a large one, even if every input is positive.
+- **When do frozen values contradict a total?** Here, when its whole period is frozen and adds up to something else. A period that's partly frozen can always be met, since values may be negative: if 120 of a total of 100 is frozen, the steps that are left share -20.
+- **Can a provisional value be frozen?** Here it can. Whatever is passed as published history is kept and marked frozen, even in the unfinished period.
+
+## Rules that must always hold
+1. The fine values in each period add up exactly to its total.
+2. A value that I've published never changes.
+3. A total that my published values contradict is refused, and I'm told which.
+4. Proportional adjustment is used only if my indicator is positive throughout, and I'm told when it wasn't used.
+5. A value that's neither published nor backed by a total is marked provisional.
+6. Apart from rounding, no other series that meets my totals follows my indicator's movements better.
