@@ -1,0 +1,134 @@
+// Finds the unrounded path, by Denton's first-difference method with Cholette's free start.
+//
+// Each value is a weight times a ratio, and the ratios should change as little as they can from
+// step to step, in the least-squares sense. A span's total fixes the weighted mean of its ratios.
+// The difference between two neighboring means is a sum of those changes, each multiplied by a
+// "hat" that rises from 0 to 1 across the first span and falls back across the second. The smallest
+// changes that give every difference are a combination of the hats. Only neighboring hats overlap,
+// so their heights come from a tridiagonal system. Each hat has its peak to itself, which keeps
+// that system well conditioned whatever the weights are.
+
+import math
+import ./tridiagonal { Row }
+
+// The steps in start..end, whose values have to add up to total. A list of spans begins at step 0
+// and has no gaps. It may stop short of the last step, and the ratio stays as it was from there on.
+pub data Span { start: Size, end: Size, total: F64 } where start < end
+
+// Returns the path whose ratio to the indicator changes least.
+pub fn proportional_path(spans: [Span], indicator: [F64]) -> List<F64> {
+  proved require every value in indicator { value > 0.0 }
+  claim result.size == indicator.size
+
+  // The indicator's scale doesn't affect the answer, so it's removed before it can overflow a sum.
+  largest = indicator.max() else return []
+  (_, exponent) = largest.frexp()
+  weighted_path(spans, indicator.map(value => value.ldexp(-exponent)))
+}
+
+// Returns the path whose difference from the indicator changes least.
+pub fn additive_path(spans: [Span], indicator: [F64]) -> List<F64> {
+  claim result.size == indicator.size
+
+  // The indicator's level doesn't affect the answer, so it's removed before it can swamp the
+  // totals.
+  level = indicator.last() else return []
+  movements = indicator.map(value => value - level)
+  unexplained = spans.map(span => {
+    Span { ..span, total: span.total - math.exact_sum(movements[span.start..span.end]) }
+  })
+
+  var path = even_path(unexplained, indicator.size)
+  for at, movement in movements { path[at] += movement }
+  path
+}
+
+// Returns the path that itself changes least.
+pub fn even_path(spans: [Span], size: Size) -> List<F64> {
+  claim result.size == size
+
+  weighted_path(spans, List.filled(size, 1.0))
+}
+
+fn weighted_path(spans: [Span], weights: [F64]) -> List<F64> {
+  claim result.size == weights.size
+
+  heights = tridiagonal.solve(hat_equations(spans, weights))
+  var path = List.filled(weights.size, 0.0), last_ratio = 0.0
+  for at, span in spans {
+    falling = if at > 0 { heights[at - 1] } else { 0.0 }
+    rising = if at < heights.size { heights[at] } else { 0.0 }
+    own_weights = weights[span.start..span.end]
+    changes = splits(own_weights).map(split => rising * split.before + falling * split.after)
+    for step, ratio in ratios(own_weights, changes, span.total) {
+      path[span.start + step] = own_weights[step] * ratio
+      last_ratio = ratio
+    }
+  }
+
+  for step in (spans.last()?.end else 0)..weights.size { path[step] = weights[step] * last_ratio }
+  path
+}
+
+// Returns an equation for each boundary between two spans, whose unknown is the height of its hat.
+fn hat_equations(spans: [Span], weights: [F64]) -> List<Row> {
+  var rows = List<Row>()
+  for at, span in spans {
+    own_weights = weights[span.start..span.end]
+    mean_ratio = span.total / math.exact_sum(own_weights)
+    shares = splits(own_weights)
+    if at > 0 {
+      edit row = rows[at - 1]
+      row.diagonal += shares.sum(split => split.after * split.after)
+      row.next = shares.sum(split => split.before * split.after)
+      row.target += mean_ratio
+    }
+
+    if at + 1 < spans.size {
+      // The 1 is the hat's peak, at the change from this span to the next.
+      diagonal = 1.0 + shares.sum(split => split.before * split.before)
+      rows.push(Row { diagonal, next: 0.0, target: -mean_ratio })
+    }
+  }
+
+  rows
+}
+
+// The shares of a span's weight on the two sides of a change. These are the values there of the
+// rising hat and the falling one.
+data Split { before: F64, after: F64 }
+
+// Returns a Split for each pair of neighboring steps in a span. Each side is added up separately,
+// since `1 - before` would lose a tiny share.
+fn splits(weights: [F64]) -> List<Split> {
+  require not weights.is_empty()
+
+  whole = weights.sum()
+  var shares = List.filled(weights.size - 1, Split { before: 0.0, after: 0.0 })
+  var before = 0.0, after = 0.0
+  for at in 0..shares.size {
+    before += weights[at]
+    shares[at].before = before / whole
+  }
+
+  for at in reverse 0..shares.size {
+    after += weights[at + 1]
+    shares[at].after = after / whole
+  }
+
+  shares
+}
+
+// Returns the ratios in one span, given how each differs from the one before it.
+fn ratios(weights: [F64], changes: [F64], total: F64) -> List<F64> {
+  require changes.size + 1 == weights.size
+
+  // This works outward from the heaviest step, where an error in the ratio would cost the most.
+  heaviest = weights.find_max_by(weight => weight) else never
+  var offsets = List.filled(weights.size, 0.0)
+  for at in heaviest..changes.size { offsets[at + 1] = offsets[at] + changes[at] }
+  for at in reverse 0..heaviest { offsets[at] = offsets[at + 1] - changes[at] }
+
+  base = (total - math.exact_dot(weights, offsets)) / math.exact_sum(weights)
+  offsets.map(offset => base + offset)
+}

@@ -1,0 +1,63 @@
+import ./model { Constraint }
+
+// A drawn step's indicator is digit * 2^power. The step may also close a span, with that total.
+data Step { digit: Digit, power: Power, closes: i16? }
+type Digit = Int where 1 <= it <= 9
+type Power = Int where 0 <= it <= 100
+
+// The model's time grows quickly with the number of steps.
+type Steps = List<Step> where it.size <= 12
+
+fn constraints_of(steps: [Step]) -> List<Constraint> {
+  var constraints = List<Constraint>(), start = 0
+  for at, step in steps {
+    total = step.closes else continue
+    constraints.push(Constraint { start, end: at + 1, total })
+    start = at + 1
+  }
+
+  constraints
+}
+
+fn spans_of(constraints: [Constraint]) -> List<Span> {
+  constraints.map(each => Span { start: each.start, end: each.end, total: F64(each.total) })
+}
+
+// The tolerance is relative to the largest of the expected values.
+fn expect_close(found: [F64], expected: [F64]) {
+  tolerance = 1e-12 * (1.0 + (expected.map(value => value.abs()).max() else 0.0))
+  expect found.size == expected.size
+  for at, value in found { expect value.is_near(expected[at], tolerance) }
+}
+
+test "the even path is the model's" (steps: Steps) {
+  constraints = constraints_of(steps)
+  if constraints.is_empty() { return }
+  expected = model.best_path(constraints, steps.map(_ => 1.0), steps.map(_ => 0.0))
+  expect_close(even_path(spans_of(constraints), steps.size), expected)
+}
+
+test "the additive path is the model's, whatever the indicator's level" (steps: Steps) {
+  constraints = constraints_of(steps)
+  if constraints.is_empty() { return }
+  level = each(0.0, -1e15)
+  indicator = steps.map(step => level + F64(step.digit * (step.power - 50)))
+  expected = model.best_path(constraints, steps.map(_ => 1.0), indicator)
+  expect_close(additive_path(spans_of(constraints), indicator), expected)
+}
+
+test "the proportional path is the model's, over 30 orders of magnitude" (steps: Steps) {
+  constraints = constraints_of(steps)
+  if constraints.is_empty() { return }
+  indicator = steps.map(step => F64(step.digit).ldexp(step.power))
+  expected = model.best_path(constraints, indicator, steps.map(_ => 0.0))
+  expect_close(proportional_path(spans_of(constraints), indicator), expected)
+}
+
+test "the proportional path is the same at either end of a float's range" {
+  spans = [Span { start: 0, end: 3, total: 100.0 }, Span { start: 3, end: 5, total: 900.0 }]
+  indicator = [7.0, 5.0, 6.0, 7.0, 3.0, 4.0]
+  power = each(-1074, 1021)
+  scaled = indicator.map(value => value.ldexp(power))
+  expect proportional_path(spans, scaled) == proportional_path(spans, indicator)
+}
