@@ -1,0 +1,66 @@
+// Turns one period of a path into whole numbers.
+//
+// The running sum is what's rounded, so the units that the fractions add up to come at even
+// intervals. The largest remainder method would bunch them together, and so put a jump in a level
+// path.
+
+// Rounds a period that has no total. Returns none if a value doesn't fit in an Int.
+pub fn round(path: [F64]) -> List<Int>? {
+  claim if result is some(values) { values.size == path.size }
+
+  to_ints(carry_fractions(path))
+}
+
+// Rounds a period whose path adds up to total, as nearly as floats can. Returns none if a value
+// doesn't fit in an Int.
+pub fn round_to_total(path: [F64], total: i128) -> List<Int>? {
+  require not path.is_empty()
+  claim if result is some(values) { values.size == path.size and values.sum() == total }
+
+  if not path.all(value => value.is_finite()) { return none }
+
+  // The largest value is whatever the others leave. That's just its own rounding, until totals are
+  // so large that floats miss whole units, and then it's the value that the error disturbs least.
+  largest = path.find_max_by(value => value.abs()) else never
+  var rounded = carry_fractions(path)
+  rounded[largest] = 0.0
+  var values = try to_ints(rounded)
+  values[largest] = try Int.of(try total.checked_sub(wide_sum(values)))
+  values
+}
+
+// Adds up Ints in a type that their sum can't overflow.
+pub fn wide_sum(values: [Int]) -> i128 {
+  claim result == values.sum()
+
+  values.sum(value => i128(value))
+}
+
+// Moves each value to the whole number just below or above it, so that the running sum stays within
+// half a unit of the path's.
+fn carry_fractions(path: [F64]) -> List<F64> {
+  claim result.size == path.size
+
+  var rounded = List<F64>(), carry = 0.0
+  for value in path {
+    whole = value.trunc()
+    carry += value - whole
+
+    // A carry of exactly a half is kept. If it were paid out, the next step would take it back.
+    extra = if carry.abs() > 0.5 { carry.sign() } else { 0.0 }
+    carry -= extra
+    rounded.push(whole + extra)
+  }
+
+  rounded
+}
+
+fn to_ints(wholes: [F64]) -> List<Int>? {
+  claim if result is some(values) {
+    values.size == wholes.size and every at, whole in wholes { whole.to_int() == some(values[at]) }
+  }
+
+  var values = List<Int>()
+  for whole in wholes { values.push(try whole.to_int()) }
+  values
+}
