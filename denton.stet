@@ -12,30 +12,71 @@ import ./smoothing { Span }
 // A run of `length` steps, whose values have to add up to `total`.
 pub data Period { length: Int, total: Int }
 
+// Which of an indicator's movements to preserve: its rates of growth, or its rises and falls. An
+// additive indicator has to be in the same units as the totals.
+pub type Adjustment = proportional | additive
+
+// How a series was made.
+pub type Method =
+  | no_indicator
+  | proportional
+  | additive
+  // Proportional adjustment was asked for, but the indicator isn't positive, first at this step.
+  | additive_fallback(step: Int)
+
+Method is Shown {
+  fn text(self) -> Text {
+    match self {
+      :no_indicator => "smoothed with no indicator"
+      :proportional => "proportional adjustment"
+      :additive => "additive adjustment"
+      :additive_fallback(step) =>
+        "additive fallback, as the indicator isn't positive at step {step}"
+    }
+  }
+}
+
 // The fine series, with a value for each step.
-pub data Series { values: List<Int> }
+pub data Series { values: List<Int>, method: Method }
 
 // Why the input couldn't be spread. Periods and steps are numbered from 0.
-pub type Refusal = empty_period(period: Int) | too_many_steps | out_of_range
+pub type Refusal =
+  | empty_period(period: Int)
+  | too_many_steps
+  | indicator_size(expected: Int, found: Int)
+  | indicator_not_finite(step: Int)
+  | out_of_range
 
 Refusal is Shown {
   fn text(self) -> Text {
     match self {
       :empty_period(period) => "period {period} has to have at least one step"
       :too_many_steps => "the series has more steps than a list can hold"
+      :indicator_size(expected, found) =>
+        "the indicator's size is {found}, but should be {expected}"
+      :indicator_not_finite(step) => "the indicator isn't a finite number at step {step}"
       :out_of_range => "the series needs a number that's too large to represent"
     }
   }
 }
 
-// Returns the smoothest series whose values add up to each period's total.
-pub fn spread(periods: [Period]) -> Series fails Refusal {
+// Returns the series that best preserves the indicator's movements, while its values add up to each
+// period's total. The indicator has a value for each step. With none, the series is as level as it
+// can be.
+pub fn spread(
+  periods: [Period],
+  indicator: [F64]? = none,
+  adjustment: Adjustment = :proportional,
+) -> Series fails Refusal {
   claim if succeeds { result.values.size == steps_in(periods) }
   claim if succeeds { meets_totals(result.values, periods) }
+  claim if succeeds { is_called_for(result.method, indicator, adjustment) }
 
   size = count_steps(periods)
-  path = smoothing.even_path(spans(periods), size)
-  Series { values: round_path(path, periods) }
+  if indicator is some(readings) { check_indicator(readings, size) }
+
+  (path, method) = find_path(spans_of(periods), size, indicator, adjustment)
+  Series { values: round_path(path, periods), method }
 }
 
 fn count_steps(periods: [Period]) -> Size fails Refusal {
@@ -52,8 +93,15 @@ fn count_steps(periods: [Period]) -> Size fails Refusal {
   count
 }
 
+fn check_indicator(readings: [F64], size: Size) fails Refusal {
+  if readings.size != size { fail :indicator_size(size, readings.size) }
+  if readings.find_where(reading => not reading.is_finite()) is some(step) {
+    fail :indicator_not_finite(step)
+  }
+}
+
 // Returns the sums that the path has to meet.
-fn spans(periods: [Period]) -> List<Span> {
+fn spans_of(periods: [Period]) -> List<Span> {
   var found = List<Span>(), start = 0
   for period in periods {
     end = start + period.length
@@ -62,6 +110,26 @@ fn spans(periods: [Period]) -> List<Span> {
   }
 
   found
+}
+
+// Returns the unrounded path, and how it was found.
+fn find_path(
+  spans: [Span],
+  size: Size,
+  indicator: [F64]?,
+  adjustment: Adjustment,
+) -> (List<F64>, Method) {
+  // The method that's reported is the one that was used.
+  claim (smoothing.proportional_path called) == (result.1 is :proportional)
+  claim (smoothing.additive_path called) == (result.1 is :additive | :additive_fallback(_))
+
+  readings = indicator else return (smoothing.even_path(spans, size), :no_indicator)
+  if adjustment is :additive { return (smoothing.additive_path(spans, readings), :additive) }
+  if readings.find_where(reading => not (reading > 0.0)) is some(step) {
+    return (smoothing.additive_path(spans, readings), :additive_fallback(step))
+  }
+
+  (smoothing.proportional_path(spans, readings), :proportional)
 }
 
 fn round_path(path: [F64], periods: [Period]) -> List<Int> fails Refusal {
@@ -98,4 +166,22 @@ pub spec fn adds_up_to(values: [Int], periods: [Period], at: Int, sum: Int) -> B
 
 pub spec fn meets_totals(values: [Int], periods: [Period]) -> Bool {
   every at, period in periods { adds_up_to(values, periods, at, period.total) }
+}
+
+pub spec fn is_positive(readings: [F64]) -> Bool {
+  every reading in readings { reading > 0.0 }
+}
+
+// Whether this is the one method that suits the indicator and the adjustment that was asked for.
+pub spec fn is_called_for(method: Method, indicator: [F64]?, adjustment: Adjustment) -> Bool {
+  readings = indicator else return method is :no_indicator
+  match method {
+    :no_indicator => false
+    :proportional => adjustment is :proportional and is_positive(readings)
+    :additive => adjustment is :additive
+    :additive_fallback(step) => adjustment is :proportional
+      and 0 <= step < readings.size
+      and is_positive(readings[..step])
+      and not (readings[step] > 0.0)
+  }
 }
