@@ -45,6 +45,9 @@ pub type Refusal =
   | too_many_steps
   | indicator_size(expected: Int, found: Int)
   | indicator_not_finite(step: Int)
+  | too_many_frozen(steps: Int, frozen: Int)
+  // Every step of this period is frozen, and the values don't add up to its total.
+  | contradicted(period: Int, total: Int, frozen_sum: i128)
   | out_of_range
 
 Refusal is Shown {
@@ -55,6 +58,10 @@ Refusal is Shown {
       :indicator_size(expected, found) =>
         "the indicator's size is {found}, but should be {expected}"
       :indicator_not_finite(step) => "the indicator isn't a finite number at step {step}"
+      :too_many_frozen(steps, frozen) =>
+        "{frozen} values are frozen, but the series' size is {steps}"
+      :contradicted(period, total, frozen_sum) =>
+        "period {period} has a total of {total}, but its frozen values add up to {frozen_sum}"
       :out_of_range => "the series needs a number that's too large to represent"
     }
   }
@@ -63,20 +70,28 @@ Refusal is Shown {
 // Returns the series that best preserves the indicator's movements, while its values add up to each
 // period's total. The indicator has a value for each step. With none, the series is as level as it
 // can be.
+//
+// `frozen` is the history that's been published, from step 0 on. It may end partway through a
+// period. The series begins with those values, and carries on smoothly from the last of them.
 pub fn spread(
   periods: [Period],
   indicator: [F64]? = none,
   adjustment: Adjustment = :proportional,
+  frozen: [Int] = [],
 ) -> Series fails Refusal {
   claim if succeeds { result.values.size == steps_in(periods) }
   claim if succeeds { meets_totals(result.values, periods) }
+  claim if succeeds { begins_with(result.values, frozen) }
   claim if succeeds { is_called_for(result.method, indicator, adjustment) }
+  claim if succeeds { none_contradicted(frozen, periods) }
 
   size = count_steps(periods)
   if indicator is some(readings) { check_indicator(readings, size) }
+  if frozen.size > size { fail :too_many_frozen(size, frozen.size) }
+  check_frozen(frozen, periods)
 
-  (path, method) = find_path(spans_of(periods), size, indicator, adjustment)
-  Series { values: round_path(path, periods), method }
+  (path, method) = find_path(spans_of(periods, frozen), size, indicator, adjustment)
+  Series { values: round_path(path, periods, frozen), method }
 }
 
 fn count_steps(periods: [Period]) -> Size fails Refusal {
@@ -100,16 +115,40 @@ fn check_indicator(readings: [F64], size: Size) fails Refusal {
   }
 }
 
-// Returns the sums that the path has to meet.
-fn spans_of(periods: [Period]) -> List<Span> {
-  var found = List<Span>(), start = 0
+fn check_frozen(frozen: [Int], periods: [Period]) fails Refusal {
+  proved require none_empty(periods)
+  claim succeeds == none_contradicted(frozen, periods)
+
+  var start = 0
+  for at, period in periods {
+    invariant start == steps_in(periods[..at]) and none_contradicted(frozen, periods[..at])
+
+    if period.length > frozen.size - start { return }
+    frozen_sum = rounding.wide_sum(frozen[start..start + period.length])
+    if frozen_sum != period.total { fail :contradicted(at, period.total, frozen_sum) }
+    start += period.length
+  }
+}
+
+// Returns the sums that the path has to meet. Each frozen value is a span of its own, and a period
+// that's partly frozen is left with the rest of its steps and of its total.
+fn spans_of(periods: [Period], frozen: [Int]) -> List<Span> {
+  var spans = List.filled_by(frozen.size, step => {
+    Span { start: step, end: step + 1, total: F64(frozen[step]) }
+  })
+
+  var start = 0
   for period in periods {
     end = start + period.length
-    found.push(Span { start, end, total: F64(period.total) })
+    if end > frozen.size {
+      rest = period.total - rounding.wide_sum(frozen[min(start, frozen.size)..])
+      spans.push(Span { start: max(start, frozen.size), end, total: F64(rest) })
+    }
+
     start = end
   }
 
-  found
+  spans
 }
 
 // Returns the unrounded path, and how it was found.
@@ -132,16 +171,25 @@ fn find_path(
   (smoothing.proportional_path(spans, readings), :proportional)
 }
 
-fn round_path(path: [F64], periods: [Period]) -> List<Int> fails Refusal {
-  proved require none_empty(periods) and path.size == steps_in(periods)
+// Returns the frozen values, and then the rest of the path in whole numbers.
+fn round_path(path: [F64], periods: [Period], frozen: [Int]) -> List<Int> fails Refusal {
+  proved require none_empty(periods) and frozen.size <= path.size == steps_in(periods)
+  proved require none_contradicted(frozen, periods)
   claim if succeeds { result.size == path.size and meets_totals(result, periods) }
+  claim if succeeds { begins_with(result, frozen) }
 
-  var values = List<Int>()
+  var values = copy frozen, start = 0
   for at, period in periods {
-    invariant values.size == steps_in(periods[..at]) and meets_totals(values, periods[..at])
+    invariant start == steps_in(periods[..at]) and values.size == max(start, frozen.size)
+    invariant begins_with(values, frozen) and meets_totals(values, periods[..at])
 
-    own_path = path[values.size..values.size + period.length]
-    values.append(rounding.round_to_total(own_path, period.total) else fail :out_of_range)
+    end = start + period.length
+    if end > values.size {
+      rest = period.total - rounding.wide_sum(values[start..])
+      values.append(rounding.round_to_total(path[values.size..end], rest) else fail :out_of_range)
+    }
+
+    start = end
   }
 
   values
@@ -155,17 +203,27 @@ pub spec fn none_empty(periods: [Period]) -> Bool {
   every period in periods { period.length >= 1 }
 }
 
-// Whether `values` has every step of the period at `at`, and they add up to `sum`.
-pub spec fn adds_up_to(values: [Int], periods: [Period], at: Int, sum: Int) -> Bool {
+// What the values in the period at `at` add up to, or none if they stop short of its end.
+pub spec fn period_sum(values: [Int], periods: [Period], at: Int) -> Int? {
   require 0 <= at < periods.size
 
   start = steps_in(periods[..at])
   end = start + periods[at].length
-  0 <= start <= end <= values.size and values[start..end].sum() == sum
+  if 0 <= start <= end <= values.size { values[start..end].sum() } else { none }
 }
 
 pub spec fn meets_totals(values: [Int], periods: [Period]) -> Bool {
-  every at, period in periods { adds_up_to(values, periods, at, period.total) }
+  every at, period in periods { period_sum(values, periods, at) == some(period.total) }
+}
+
+pub spec fn none_contradicted(frozen: [Int], periods: [Period]) -> Bool {
+  every at, period in periods {
+    if period_sum(frozen, periods, at) is some(sum) { sum == period.total }
+  }
+}
+
+pub spec fn begins_with(values: [Int], first: [Int]) -> Bool {
+  first.size <= values.size and values[..first.size] == first
 }
 
 pub spec fn is_positive(readings: [F64]) -> Bool {

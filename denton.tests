@@ -76,3 +76,48 @@ test "an indicator with a gap is refused" {
 test "a series that doesn't fit in Ints is refused" {
   expect spread(periods_of([(2, 0)]), [each(1e30, 1e308), -1e308]) fails :out_of_range
 }
+
+test "a new total revises history, unless it's frozen" {
+  published = spread(periods_of([(4, 400)])).values
+  periods = periods_of([(4, 400), (3, 440)])
+  expect published == [100; 4] and spread(periods).values[..4] != published
+  expect spread(periods, frozen: published).values == [100, 100, 100, 100, 130, 150, 160]
+}
+
+test "a period that's partly frozen shares out the rest of its total" {
+  expect spread(periods_of([(5, 547)]), frozen: [7, 100]).values == [7, 100, 130, 150, 160]
+  expect spread(periods_of([(2, 100)]), frozen: [120]).values == [120, -20]
+}
+
+test "the series carries on from the last frozen value's ratio to the indicator" {
+  series = spread(periods_of([(2, 29), (2, 80)]), [1.0, 2.0, 3.0, 5.0], frozen: [9, 20])
+  expect series.values == [9, 20, 30, 50]
+}
+
+test "the indicator has to be positive in frozen history too" {
+  series = spread(periods_of([(1, 5), (2, 80)]), [0.0, 3.0, 5.0], frozen: [5])
+  expect series.method == :additive_fallback(0)
+}
+
+test "the first total that frozen values contradict is refused" {
+  periods = periods_of([(1, 4), (2, 10), (1, 99), (3, 30)])
+  expect spread(periods, frozen: [4, 5, 6]) fails :contradicted(1, 10, 11)
+  expect spread(periods, frozen: [4, 5, 4, 0, 1]) fails :contradicted(1, 10, 9)
+  expect "{Refusal.contradicted(1, 10, 9)}"
+    == "period 1 has a total of 10, but its frozen values add up to 9"
+}
+
+test "frozen values may add up to more than an Int holds" {
+  most = Int.max_value()
+  expect spread(periods_of([(2, -2)]), frozen: [most, most]) fails :contradicted(
+    0,
+    -2,
+    2 * i128(most),
+  )
+  expect spread(periods_of([(3, most)]), frozen: [most, most]).values == [most, most, -most]
+  expect spread(periods_of([(3, -2)]), frozen: [most, most]) fails :out_of_range
+}
+
+test "more frozen values than steps are refused" {
+  expect spread(periods_of([(2, 2)]), frozen: [1, 1, 1]) fails :too_many_frozen(2, 3)
+}
