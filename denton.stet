@@ -36,13 +36,31 @@ Method is Shown {
   }
 }
 
-// The fine series, with a value for each step.
-pub data Series { values: List<Int>, method: Method }
+// How far a value can be relied on.
+pub type Status =
+  // It was passed in as published history.
+  | frozen
+  // Its period adds up to a total. Later totals may still reshape that period, until it's frozen.
+  | benchmarked
+  // It's in the unfinished period, and is only an extrapolation.
+  | provisional
+
+// The fine series, with a value and a status for each step.
+pub data Series { values: List<Int>, statuses: List<Status>, method: Method }
+
+// Returns the values before the first provisional one. Once they've been published, pass them as
+// `frozen`.
+pub fn Series.firm_values(self) -> List<Int> {
+  copy @values.first_items(@statuses.find(:provisional) else @statuses.size)
+}
 
 // Why the input couldn't be spread. Periods and steps are numbered from 0.
 pub type Refusal =
   | empty_period(period: Int)
+  | negative_unfinished
   | too_many_steps
+  // There are steps to fill, but no total or frozen value says how large they are.
+  | no_level
   | indicator_size(expected: Int, found: Int)
   | indicator_not_finite(step: Int)
   | too_many_frozen(steps: Int, frozen: Int)
@@ -54,7 +72,9 @@ Refusal is Shown {
   fn text(self) -> Text {
     match self {
       :empty_period(period) => "period {period} has to have at least one step"
+      :negative_unfinished => "the unfinished period can't have a negative number of steps"
       :too_many_steps => "the series has more steps than a list can hold"
+      :no_level => "an unfinished period needs a total or a frozen value before it"
       :indicator_size(expected, found) =>
         "the indicator's size is {found}, but should be {expected}"
       :indicator_not_finite(step) => "the indicator isn't a finite number at step {step}"
@@ -73,25 +93,50 @@ Refusal is Shown {
 //
 // `frozen` is the history that's been published, from step 0 on. It may end partway through a
 // period. The series begins with those values, and carries on smoothly from the last of them.
+//
+// `unfinished` is the number of steps after the last period, which have no total yet. They keep the
+// latest ratio to the indicator, or the latest difference from it.
 pub fn spread(
   periods: [Period],
   indicator: [F64]? = none,
   adjustment: Adjustment = :proportional,
   frozen: [Int] = [],
+  unfinished: Int = 0,
 ) -> Series fails Refusal {
-  claim if succeeds { result.values.size == steps_in(periods) }
+  claim if succeeds {
+    result.values.size == result.statuses.size == steps_in(periods) + unfinished
+  }
+
   claim if succeeds { meets_totals(result.values, periods) }
   claim if succeeds { begins_with(result.values, frozen) }
   claim if succeeds { is_called_for(result.method, indicator, adjustment) }
   claim if succeeds { none_contradicted(frozen, periods) }
+  claim if succeeds {
+    every step, status in result.statuses {
+      (status is :frozen) == (step < frozen.size)
+        and (status is :provisional) == (step >= frozen.size and step >= steps_in(periods))
+    }
+  }
 
-  size = count_steps(periods)
+  finished = count_steps(periods)
+  if unfinished < 0 { fail :negative_unfinished }
+  size = Size.of(i128(finished) + unfinished) else fail :too_many_steps
+  if size > 0 and periods.is_empty() and frozen.is_empty() { fail :no_level }
   if indicator is some(readings) { check_indicator(readings, size) }
   if frozen.size > size { fail :too_many_frozen(size, frozen.size) }
   check_frozen(frozen, periods)
 
   (path, method) = find_path(spans_of(periods, frozen), size, indicator, adjustment)
-  Series { values: round_path(path, periods, frozen), method }
+  Series {
+    values: round_path(path, periods, frozen),
+    statuses: List.filled_by(size, step => status_at(step, frozen.size, finished)),
+    method,
+  }
+}
+
+fn status_at(step: Int, frozen_steps: Size, finished_steps: Size) -> Status {
+  if step < frozen_steps { return :frozen }
+  if step < finished_steps { :benchmarked } else { :provisional }
 }
 
 fn count_steps(periods: [Period]) -> Size fails Refusal {
@@ -173,7 +218,7 @@ fn find_path(
 
 // Returns the frozen values, and then the rest of the path in whole numbers.
 fn round_path(path: [F64], periods: [Period], frozen: [Int]) -> List<Int> fails Refusal {
-  proved require none_empty(periods) and frozen.size <= path.size == steps_in(periods)
+  proved require none_empty(periods) and max(frozen.size, steps_in(periods)) <= path.size
   proved require none_contradicted(frozen, periods)
   claim if succeeds { result.size == path.size and meets_totals(result, periods) }
   claim if succeeds { begins_with(result, frozen) }
@@ -192,6 +237,7 @@ fn round_path(path: [F64], periods: [Period], frozen: [Int]) -> List<Int> fails 
     start = end
   }
 
+  values.append(rounding.round(path[values.size..]) else fail :out_of_range)
   values
 }
 

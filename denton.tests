@@ -121,3 +121,43 @@ test "frozen values may add up to more than an Int holds" {
 test "more frozen values than steps are refused" {
   expect spread(periods_of([(2, 2)]), frozen: [1, 1, 1]) fails :too_many_frozen(2, 3)
 }
+
+test "the unfinished period is provisional, and keeps the latest ratio" {
+  series = spread(periods_of([(3, 60)]), [1.0, 2.0, 3.0, 7.0, 4.0], frozen: [10], unfinished: 2)
+  expect series.values == [10, 20, 30, 70, 40]
+  expect series.statuses == [:frozen, :benchmarked, :benchmarked, :provisional, :provisional]
+  expect series.firm_values() == [10, 20, 30]
+}
+
+test "with no indicator, the unfinished period stays at the latest level" {
+  expect spread(periods_of([(2, 0), (2, 12)]), unfinished: 2).values == [-1, 1, 5, 7, 7, 7]
+}
+
+test "a rate below a half isn't rounded away in the unfinished period" {
+  expect spread(periods_of([(10, 3)]), unfinished: 20).values[10..].sum() == 6
+}
+
+test "a zero in the unfinished period's indicator causes a fallback" {
+  series = spread(periods_of([(2, 25)]), [2.0, 3.0, 0.0], unfinished: 1)
+  expect series.values == [12, 13, 10] and series.method == :additive_fallback(2)
+}
+
+test "frozen values may reach into the unfinished period" {
+  series = spread(periods_of([(1, 5)]), frozen: [5, 8], unfinished: 3)
+  expect series.values == [5, 8, 8, 8]
+  expect series.statuses == [:frozen, :frozen, :provisional, :provisional]
+}
+
+test "an unfinished period needs something to set its level" {
+  expect spread([], [1.0, 2.0], unfinished: 2) fails :no_level
+  expect spread([], [1.0, 2.0], frozen: [6], unfinished: 2).values == [6, 12]
+}
+
+test "an impossible number of unfinished steps is refused" {
+  expect spread(periods_of([(2, 5)]), unfinished: -1) fails :negative_unfinished
+  expect spread(periods_of([(2, 5)]), unfinished: Int.max_value()) fails :too_many_steps
+}
+
+test "a provisional value that doesn't fit in an Int is refused" {
+  expect spread(periods_of([(1, 5)]), [1.0, 1e19], unfinished: 1) fails :out_of_range
+}
