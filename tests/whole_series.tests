@@ -1,0 +1,122 @@
+// Tries `spread` on generated input, with all of its features at once.
+
+import denton { Adjustment, Period }
+import ../model { Constraint }
+
+// A drawn step has an indicator reading, and a value that's used if it's frozen. It may also close
+// a period, with that total. The steps after the last one that does are the unfinished period.
+data Step { reading: Reading, published: i16, closes: i32? }
+type Reading = Int where 1 <= it <= 1000
+
+// The model's time grows quickly with the number of steps.
+type Steps = List<Step> where it.size <= 12
+
+type Indicator = absent | positive | with_negatives
+
+// Returns the periods, and what each asks of the values. One that's wholly frozen is given the
+// total that its frozen values have, and so asks nothing more.
+fn periods_of(steps: [Step], frozen: [Int]) -> (List<Period>, List<Constraint>) {
+  var periods = List<Period>(), constraints = List<Constraint>(), start = 0
+  for at, step in steps {
+    drawn_total = step.closes else continue
+    end = at + 1
+    total = if end <= frozen.size { frozen[start..end].sum() } else { Int(drawn_total) }
+    periods.push(Period { length: end - start, total })
+    if end > frozen.size { constraints.push(Constraint { start, end, total }) }
+    start = end
+  }
+
+  (periods, constraints)
+}
+
+test "the series is the model's path, rounded" (steps: Steps, frozen_steps: u8) {
+  frozen = steps[..Int(frozen_steps) % (steps.size + 1)].map(step => Int(step.published))
+  (periods, totals) = periods_of(steps, frozen)
+  if periods.is_empty() and frozen.is_empty() { return }
+  unfinished = steps.size - periods.sum(period => period.length)
+  kind = each(Indicator.all)
+  adjustment = each(Adjustment.all)
+  readings = steps.map(step => match kind {
+    :absent => 0.0
+    :positive => F64(step.reading)
+    :with_negatives => F64(step.reading - 5)
+  })
+
+  indicator = if kind is :absent { none } else { some(readings[..]) }
+  series = denton.spread(periods, indicator, adjustment, frozen, unfinished)
+
+  constraints = totals + List.filled_by(frozen.size, at => {
+    Constraint { start: at, end: at + 1, total: frozen[at] }
+  })
+
+  expected = if adjustment is :proportional and readings.all(reading => reading > 0.0) {
+    model.best_path(constraints, readings, steps.map(_ => 0.0))
+  } else {
+    model.best_path(constraints, steps.map(_ => 1.0), readings)
+  }
+
+  // Each value, and each running sum, is as close as whole numbers allow.
+  float_error = 1e-9 + 1e-13 * expected.sum(value => value.abs())
+  var drift = 0.0
+  expect series.values.size == steps.size
+  for at, value in series.values {
+    drift += F64(value) - expected[at]
+    expect F64(value).is_near(expected[at], 1.0 + float_error) and drift.abs() <= 0.5 + float_error
+  }
+}
+
+type Length = Int where 1 <= it <= 40
+
+data Bill { days: Length, total: i32 }
+
+fn periods_from(bills: [Bill]) -> List<Period> {
+  bills.map(bill => Period { length: bill.days, total: bill.total })
+}
+
+test "publishing after each bill keeps all that was published before" (bills: List<Bill>) {
+  var published = List<Int>()
+  for at, bill in bills {
+    series = denton.spread(periods_from(bills[..at + 1]), frozen: published, unfinished: 3)
+    firm = series.firm_values()
+    expect firm.size == published.size + bill.days and firm[..published.size] == published
+    expect firm[published.size..].sum() == bill.total
+    published = firm
+  }
+}
+
+test "a refund is spread as the charge was" (bills: List<Bill>) {
+  charges = periods_from(bills)
+  refunds = charges.map(period => Period { ..period, total: -period.total })
+  expect denton.spread(refunds).values == denton.spread(charges).values.map(value => -value)
+}
+
+data WildStep { reading: F64, published: Int, closes: Int? }
+
+test "extreme numbers are either spread exactly or refused as too large" (steps: List<WildStep>) {
+  var periods = List<Period>(), start = 0
+  for at, step in steps {
+    total = step.closes else continue
+    periods.push(Period { length: at + 1 - start, total })
+    start = at + 1
+  }
+
+  if periods.is_empty() { return }
+  frozen = steps[..periods[0].length - 1].map(step => step.published)
+  readings = steps.map(step => if step.reading.is_finite() { step.reading } else { 1.0 })
+  indicator = if each(false, true) { readings.map(reading => reading.abs()) } else { readings }
+  series = denton.spread(
+    periods,
+    indicator,
+    frozen: frozen,
+    unfinished: steps.size - start,
+  ) catch :out_of_range {
+    return
+  }
+
+  expect series.values[..frozen.size] == frozen
+  var end = 0
+  for period in periods {
+    end += period.length
+    expect series.values[end - period.length..end].sum(value => i128(value)) == period.total
+  }
+}
