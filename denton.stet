@@ -118,9 +118,27 @@ pub fn spread(
     }
   }
 
+  // Input that makes sense is refused only for a contradiction, or for a number that's too large.
+  spec makes_sense = is_well_formed(periods, indicator, frozen, unfinished)
+  claim if succeeds { makes_sense }
+  claim if makes_sense {
+    if none_contradicted(frozen, periods) {
+      succeeds or fails :out_of_range
+    } else {
+      fails :contradicted(_, _, _)
+    }
+  }
+
+  claim if fails :contradicted(at, total, frozen_sum) {
+    0 <= at < periods.size
+      and total == periods[at].total
+      and period_sum(frozen, periods, at) == some(frozen_sum)
+      and frozen_sum != total
+  }
+
   finished = count_steps(periods)
   if unfinished < 0 { fail :negative_unfinished }
-  size = Size.of(i128(finished) + unfinished) else fail :too_many_steps
+  size = add_steps(finished, unfinished)
   if size > 0 and periods.is_empty() and frozen.is_empty() { fail :no_level }
   if indicator is some(readings) { check_indicator(readings, size) }
   if frozen.size > size { fail :too_many_frozen(size, frozen.size) }
@@ -140,17 +158,25 @@ fn status_at(step: Int, frozen_steps: Size, finished_steps: Size) -> Status {
 }
 
 fn count_steps(periods: [Period]) -> Size fails Refusal {
-  claim if succeeds { none_empty(periods) and result == steps_in(periods) }
+  claim succeeds == (none_empty(periods) and steps_in(periods) <= Size.max_items())
+  claim if succeeds { result == steps_in(periods) }
 
   var count: Size = 0
   for at, period in periods {
-    invariant count == steps_in(periods[..at]) and none_empty(periods[..at])
+    invariant count == steps_in(periods[..at]) <= Size.max_items() and none_empty(periods[..at])
 
     if period.length < 1 { fail :empty_period(at) }
-    count = Size.of(i128(count) + period.length) else fail :too_many_steps
+    count = add_steps(count, period.length)
   }
 
   count
+}
+
+fn add_steps(count: Size, more: Int) -> Size fails Refusal {
+  require more >= 0
+
+  if more > Size.max_items() - count { fail :too_many_steps }
+  count + more
 }
 
 fn check_indicator(readings: [F64], size: Size) fails Refusal {
@@ -247,6 +273,25 @@ pub spec fn steps_in(periods: [Period]) -> Int { periods.sum(period => period.le
 
 pub spec fn none_empty(periods: [Period]) -> Bool {
   every period in periods { period.length >= 1 }
+}
+
+// Whether the arguments of `spread` describe one series, which has something to set its level.
+pub spec fn is_well_formed(
+  periods: [Period],
+  indicator: [F64]?,
+  frozen: [Int],
+  unfinished: Int,
+) -> Bool {
+  size = steps_in(periods) + unfinished
+  none_empty(periods)
+    and unfinished >= 0
+    and frozen.size <= size <= Size.max_items()
+    and (size == 0 or periods.size > 0 or frozen.size > 0)
+    and if indicator is some(readings) {
+      readings.size == size and every reading in readings { reading.is_finite() }
+    } else {
+      true
+    }
 }
 
 // What the values in the period at `at` add up to, or none if they stop short of its end.

@@ -20,7 +20,7 @@ test "a period with no steps is refused" {
 }
 
 test "lengths that no list could hold are refused" {
-  expect spread(periods_of([(2, 5), (Int.max_value(), 0)])) fails :too_many_steps
+  expect spread(periods_of([(2, 5), (each(1 << 48, Int.max_value()), 0)])) fails :too_many_steps
 }
 
 test "the largest totals are met exactly" {
