@@ -6,6 +6,8 @@
 
 pub module
 
+must not panic
+
 import ./rounding
 import ./smoothing { Span }
 
@@ -204,12 +206,18 @@ fn check_frozen(frozen: [Int], periods: [Period]) fails Refusal {
 // Returns the sums that the path has to meet. Each frozen value is a span of its own, and a period
 // that's partly frozen is left with the rest of its steps and of its total.
 fn spans_of(periods: [Period], frozen: [Int]) -> List<Span> {
+  proved require none_empty(periods) and steps_in(periods) <= Size.max_items()
+  claim smoothing.fit_in(result, max(frozen.size, steps_in(periods)))
+
   var spans = List.filled_by(frozen.size, step => {
     Span { start: step, end: step + 1, total: F64(frozen[step]) }
   })
 
   var start = 0
-  for period in periods {
+  for at, period in periods {
+    invariant start == steps_in(periods[..at])
+    invariant smoothing.fit_in(spans, max(frozen.size, start))
+
     end = start + period.length
     if end > frozen.size {
       rest = period.total - rounding.wide_sum(frozen[min(start, frozen.size)..])
@@ -229,6 +237,9 @@ fn find_path(
   indicator: [F64]?,
   adjustment: Adjustment,
 ) -> (List<F64>, Method) {
+  proved require smoothing.fit_in(spans, size)
+  proved require if indicator is some(readings) { readings.size == size }
+
   // The method that's reported is the one that was used.
   claim (smoothing.proportional_path called) == (result.1 is :proportional)
   claim (smoothing.additive_path called) == (result.1 is :additive | :additive_fallback(_))

@@ -32,6 +32,7 @@ pub fn round_to_total(path: [F64], total: i128) -> List<Int>? {
 // Adds up Ints in a type that their sum can't overflow.
 pub fn wide_sum(values: [Int]) -> i128 {
   claim result == values.sum()
+  claim Int.min_value() * values.size <= result <= Int.max_value() * values.size
 
   values.sum(value => i128(value))
 }

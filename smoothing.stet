@@ -15,8 +15,13 @@ import ./tridiagonal { Row }
 // and has no gaps. It may stop short of the last step, and the ratio stays as it was from there on.
 pub data Span { start: Size, end: Size, total: F64 } where start < end
 
+pub spec fn fit_in(spans: [Span], size: Int) -> Bool {
+  every span in spans { span.end <= size }
+}
+
 // Returns the path whose ratio to the indicator changes least.
 pub fn proportional_path(spans: [Span], indicator: [F64]) -> List<F64> {
+  proved require fit_in(spans, indicator.size)
   proved require every value in indicator { value > 0.0 }
   claim result.size == indicator.size
 
@@ -28,6 +33,7 @@ pub fn proportional_path(spans: [Span], indicator: [F64]) -> List<F64> {
 
 // Returns the path whose difference from the indicator changes least.
 pub fn additive_path(spans: [Span], indicator: [F64]) -> List<F64> {
+  proved require fit_in(spans, indicator.size)
   claim result.size == indicator.size
 
   // The indicator's level doesn't affect the answer, so it's removed before it can swamp the
@@ -45,12 +51,14 @@ pub fn additive_path(spans: [Span], indicator: [F64]) -> List<F64> {
 
 // Returns the path that itself changes least.
 pub fn even_path(spans: [Span], size: Size) -> List<F64> {
+  proved require fit_in(spans, size)
   claim result.size == size
 
   weighted_path(spans, List.filled(size, 1.0))
 }
 
 fn weighted_path(spans: [Span], weights: [F64]) -> List<F64> {
+  proved require fit_in(spans, weights.size)
   claim result.size == weights.size
 
   heights = tridiagonal.solve(hat_equations(spans, weights))
@@ -72,6 +80,9 @@ fn weighted_path(spans: [Span], weights: [F64]) -> List<F64> {
 
 // Returns an equation for each boundary between two spans, whose unknown is the height of its hat.
 fn hat_equations(spans: [Span], weights: [F64]) -> List<Row> {
+  proved require fit_in(spans, weights.size)
+  claim result.size == max(spans.size - 1, 0)
+
   var rows = List<Row>()
   for at, span in spans {
     own_weights = weights[span.start..span.end]
