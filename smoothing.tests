@@ -61,3 +61,20 @@ test "the proportional path is the same at either end of a float's range" {
   scaled = indicator.map(value => value.ldexp(power))
   expect proportional_path(spans, scaled) == proportional_path(spans, indicator)
 }
+
+// These spans are too long for the model. But for two of equal length the answer is known: a
+// parabola across the first, and the same one turned upside down across the second.
+test "long spans lose no accuracy" {
+  length = 100_000
+  n = F64(length)
+  rise = 1e9
+  mean = (n * n - 1.0) / (6.0 * n)
+  scale = rise / (n - 2.0 * mean)
+  first = List.filled_by(length, k => scale * (F64(k * (k + 1)) / (2.0 * n) - mean))
+  spans = [
+    Span { start: 0, end: length, total: 0.0 },
+    Span { start: length, end: 2 * length, total: rise * n },
+  ]
+
+  expect_close(even_path(spans, 2 * length), first + first.reversed().map(value => rise - value))
+}
