@@ -12,3 +12,11 @@
 4. Proportional adjustment is used only if my indicator is positive throughout, and I'm told when it wasn't used.
 5. A value that's neither published nor backed by a total is marked provisional.
 6. Apart from rounding, no other series that meets my totals follows my indicator's movements better.
+
+## Other rules
+- Rounding follows the running sum within each period, and in the unfinished one, so spare units come at even intervals. On an exact tie, the unit goes to the later step.
+- Negating the totals of a series with no indicator negates its values, so a refund is spread as the charge was.
+- If totals are so large that floats miss whole units, the period's largest value makes up the difference.
+- Only the last frozen value affects the shape of what follows. The earlier ones count only toward their periods' totals.
+- A zero or negative reading causes a fallback even if it's in frozen history or in the unfinished period.
+- If several totals are contradicted, the first is reported. Malformed input is reported before any of them.
