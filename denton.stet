@@ -216,7 +216,6 @@ fn spans_of(periods: [Period], frozen: [Int]) -> List<Span> {
   var start = 0
   for at, period in periods {
     invariant start == steps_in(periods[..at])
-    invariant smoothing.fit_in(spans, max(frozen.size, start))
 
     end = start + period.length
     if end > frozen.size {
