@@ -136,6 +136,31 @@ pub fn spread(
       and total == periods[at].total
       and period_sum(frozen, periods, at) == some(frozen_sum)
       and frozen_sum != total
+      and none_contradicted(frozen, periods[..at])
+  }
+
+  // Malformed input is refused for a fault that it really has, at the first place that has it.
+  claim if fails :contradicted(_, _, _) or fails :out_of_range { makes_sense }
+  claim if fails :empty_period(at) { is_first_empty(periods, at) }
+  claim if fails :negative_unfinished { unfinished < 0 }
+  claim if fails :too_many_steps {
+    periods.sum(period => max(period.length, 0)) + max(unfinished, 0) > Size.max_items()
+  }
+
+  claim if fails :no_level { periods.is_empty() and frozen.is_empty() and unfinished > 0 }
+  claim if fails :indicator_size(expected, found) {
+    expected == steps_in(periods) + unfinished
+      and indicator is some(readings)
+      and found == readings.size
+      and found != expected
+  }
+
+  claim if fails :indicator_not_finite(step) {
+    indicator is some(readings) and is_first_not_finite(readings, step)
+  }
+
+  claim if fails :too_many_frozen(steps, count) {
+    steps == steps_in(periods) + unfinished and count == frozen.size and count > steps
   }
 
   finished = count_steps(periods)
@@ -162,6 +187,11 @@ fn status_at(step: Int, frozen_steps: Size, finished_steps: Size) -> Status {
 fn count_steps(periods: [Period]) -> Size fails Refusal {
   claim succeeds == (none_empty(periods) and steps_in(periods) <= Size.max_items())
   claim if succeeds { result == steps_in(periods) }
+  claim succeeds or fails :empty_period(_) or fails :too_many_steps
+  claim if fails :empty_period(at) { is_first_empty(periods, at) }
+  claim if fails :too_many_steps {
+    periods.sum(period => max(period.length, 0)) > Size.max_items()
+  }
 
   var count: Size = 0
   for at, period in periods {
@@ -283,6 +313,16 @@ pub spec fn steps_in(periods: [Period]) -> Int { periods.sum(period => period.le
 
 pub spec fn none_empty(periods: [Period]) -> Bool {
   every period in periods { period.length >= 1 }
+}
+
+pub spec fn is_first_empty(periods: [Period], at: Int) -> Bool {
+  0 <= at < periods.size and periods[at].length < 1 and none_empty(periods[..at])
+}
+
+pub spec fn is_first_not_finite(readings: [F64], step: Int) -> Bool {
+  0 <= step < readings.size
+    and not readings[step].is_finite()
+    and every reading in readings[..step] { reading.is_finite() }
 }
 
 // Whether the arguments of `spread` describe one series, which has something to set its level.

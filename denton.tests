@@ -19,6 +19,10 @@ test "a period with no steps is refused" {
   expect spread(periods_of([(2, 5), (each(0, -1, Int.min_value()), 0)])) fails :empty_period(1)
 }
 
+test "the first of several empty periods is the one that's named" {
+  expect spread(periods_of([(2, 5), (0, 0), (3, 1), (-1, 0), (4, 2)])) fails :empty_period(1)
+}
+
 test "lengths that no list could hold are refused" {
   expect spread(periods_of([(2, 5), (each(1 << 48, Int.max_value()), 0)])) fails :too_many_steps
 }
@@ -73,6 +77,11 @@ test "an indicator with a gap is refused" {
   expect spread(periods_of([(3, 30)]), [1.0, gap, 1.0]) fails :indicator_not_finite(1)
 }
 
+test "the first of several gaps is the one that's named" {
+  indicator = [1.0, F64.infinity(), 1.0, F64.nan(), 1.0]
+  expect spread(periods_of([(5, 30)]), indicator) fails :indicator_not_finite(1)
+}
+
 test "a series that doesn't fit in Ints is refused" {
   expect spread(periods_of([(2, 0)]), [each(1e30, 1e308), -1e308]) fails :out_of_range
 }
@@ -105,6 +114,13 @@ test "the first total that frozen values contradict is refused" {
   expect spread(periods, frozen: [4, 5, 4, 0, 1]) fails :contradicted(1, 10, 9)
   expect "{Refusal.contradicted(1, 10, 9)}"
     == "period 1 has a total of 10, but its frozen values add up to 9"
+}
+
+test "malformed input is reported before a contradiction that comes earlier" {
+  expect spread(periods_of([(1, 4), (0, 0)]), frozen: [5]) fails :empty_period(1)
+  periods = periods_of([(1, 4), (1, 6)])
+  expect spread(periods, [1.0, F64.nan()], frozen: [5]) fails :indicator_not_finite(1)
+  expect spread(periods, frozen: [5, 6, 7]) fails :too_many_frozen(2, 3)
 }
 
 test "frozen values may add up to more than an Int holds" {
@@ -160,4 +176,17 @@ test "an impossible number of unfinished steps is refused" {
 
 test "a provisional value that doesn't fit in an Int is refused" {
   expect spread(periods_of([(1, 5)]), [1.0, 1e19], unfinished: 1) fails :out_of_range
+}
+
+fn sentence_for(refusal: Refusal) -> Text { "{refusal}" }
+
+test sentence_for {
+  :empty_period(3)         => "period 3 has to have at least one step"
+  :negative_unfinished     => "the unfinished period can't have a negative number of steps"
+  :too_many_steps          => "the series has more steps than a list can hold"
+  :no_level                => "an unfinished period needs a total or a frozen value before it"
+  :indicator_size(7, 5)    => "the indicator's size is 5, but should be 7"
+  :indicator_not_finite(4) => "the indicator isn't a finite number at step 4"
+  :too_many_frozen(2, 3)   => "3 values are frozen, but the series' size is 2"
+  :out_of_range            => "the series needs a number that's too large to represent"
 }
