@@ -38,6 +38,65 @@ pub fn best_path(constraints: [Constraint], weights: [F64], offsets: [F64]) -> L
   })
 }
 
+// A path in fractions that share one positive denominator.
+pub data ExactPath { numerators: List<Integer>, denominator: Integer }
+
+pub fn ExactPath.floats(self) -> List<F64> {
+  @numerators.map(numerator => {
+    numerator.divide_to_float(@denominator) else F64(numerator.sign()) * F64.infinity()
+  })
+}
+
+// Solves the same conditions as `best_path`, for series that are too long for it. They say that r
+// bends at each step by its weight times its constraints' multipliers. So r is a constant plus a
+// multiple of one known curve for each constraint, and only those numbers are unknown.
+pub fn exact_path(constraints: [Constraint], weights: [F64], offsets: [F64]) -> ExactPath {
+  whole_weights = weights.map(whole)
+  whole_offsets = offsets.map(whole)
+  var curves = constraints.map(constraint => curve_of(constraint, whole_weights))
+  curves.push(weights.map(_ => Integer.from_int(1)))
+  shapes = curves.map(curve => List.filled_by(curve.size, t => curve[t].mul(whole_weights[t])))
+
+  var matrix = constraints.map(constraint => {
+    Constraint { start, end, total } = constraint
+    target = Integer.from_int(total).sub(sum_of(whole_offsets[start..end]))
+    shapes.map(shape => sum_of(shape[start..end])) + [target]
+  })
+
+  // The bends have to cancel out, since the end is as free as the start.
+  bends = constraints.map(constraint => sum_of(whole_weights[constraint.start..constraint.end]))
+  matrix.push(bends + [Integer.from_int(0), Integer.from_int(0)])
+
+  // This leaves the same number all along the diagonal.
+  eliminate(edit matrix)
+  determinant = matrix[0][0]
+  numerators = List.filled_by(weights.size, t => {
+    terms = List.filled_by(shapes.size, at => shapes[at][t].mul(matrix[at][shapes.size]))
+    sum_of(terms).add(whole_offsets[t].mul(determinant)).mul_int(determinant.sign())
+  })
+
+  ExactPath { numerators, denominator: determinant.abs() }
+}
+
+// Returns the curve that starts level at 0, and bends by the weight at each of a constraint's
+// steps.
+fn curve_of(constraint: Constraint, weights: [Integer]) -> List<Integer> {
+  var curve = List<Integer>(), height = Integer.from_int(0), slope = Integer.from_int(0)
+  for t, weight in weights {
+    curve.push(height)
+    if constraint.start <= t < constraint.end { slope = slope.add(weight) }
+    height = height.add(slope)
+  }
+
+  curve
+}
+
+fn sum_of(numbers: [Integer]) -> Integer {
+  var sum = Integer.from_int(0)
+  for number in numbers { sum = sum.add(number) }
+  sum
+}
+
 // Makes the matrix diagonal, apart from its last column. This is Gauss-Jordan elimination in
 // Bareiss's form, where every division is exact.
 fn eliminate(edit matrix: List<List<Integer>>) {
@@ -72,4 +131,5 @@ test "the model solves a case that was worked by hand" {
   ]
 
   expect best_path(constraints, [1.0; 4], [0.0; 4]) == [-1.0, 1.0, 5.0, 7.0]
+  expect exact_path(constraints, [1.0; 4], [0.0; 4]).floats() == [-1.0, 1.0, 5.0, 7.0]
 }

@@ -1,3 +1,4 @@
+import random
 import ./model { Constraint }
 
 // A drawn step's indicator is digit * 2^power. The step may also close a span, with that total.
@@ -52,6 +53,38 @@ test "the proportional path is the model's, over 30 orders of magnitude" (steps:
   indicator = steps.map(step => F64(step.digit).ldexp(step.power))
   expected = model.best_path(constraints, indicator, steps.map(_ => 0.0))
   expect_close(proportional_path(spans_of(constraints), indicator), expected)
+}
+
+test "the model for long series agrees with the textbook one" (steps: Steps) {
+  constraints = constraints_of(steps)
+  if constraints.is_empty() { return }
+  weights = steps.map(step => F64(step.digit))
+  offsets = steps.map(step => F64(step.power - 50))
+  expect model.exact_path(constraints, weights, offsets).floats()
+    == model.best_path(constraints, weights, offsets)
+}
+
+test "each path is the model's, over uneven weeks, months, quarters and years of days" (seed: Int) {
+  (shortest, longest) = each((5, 20), (26, 35), (85, 95), (1, 366))
+  var rng = random.new(seed), constraints = List<Constraint>(), start = 0
+  for _ in 0..rng.between(3, 8) {
+    end = start + rng.between(shortest, longest)
+    constraints.push(Constraint { start, end, total: rng.between(-100_000, 1_000_000) })
+    start = end
+  }
+
+  spans = spans_of(constraints)
+  size = start + rng.below(shortest)
+  indicator = List.filled_by(size, _ => F64(rng.between(1, 1000)))
+  ones = List.filled(size, 1.0)
+  zeros = List.filled(size, 0.0)
+  for (found, weights, offsets) in [
+    (even_path(spans, size), ones, zeros),
+    (additive_path(spans, indicator), ones, indicator),
+    (proportional_path(spans, indicator), indicator, zeros),
+  ] {
+    expect_close(found, model.exact_path(constraints, weights, offsets).floats())
+  }
 }
 
 test "the proportional path is the same at either end of a float's range" {
