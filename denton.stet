@@ -9,7 +9,7 @@ pub module
 must not panic
 
 import ./rounding
-import ./smoothing { Span }
+import ./smoothing { FloatPath, Span }
 
 // A run of `length` steps, whose values have to add up to `total`.
 pub data Period { length: Int, total: Int }
@@ -173,7 +173,7 @@ pub fn spread(
 
   (path, method) = find_path(spans_of(periods, frozen), size, indicator, adjustment)
   Series {
-    values: round_path(path, periods, frozen),
+    values: round_path(path.values, periods, frozen),
     statuses: List.filled_by(size, step => status_at(step, frozen.size, finished)),
     method,
   }
@@ -265,7 +265,7 @@ fn find_path(
   size: Size,
   indicator: [F64]?,
   adjustment: Adjustment,
-) -> (List<F64>, Method) {
+) -> (FloatPath, Method) {
   proved require smoothing.fit_in(spans, size)
   proved require if indicator is some(readings) { readings.size == size }
 

@@ -9,52 +9,69 @@
 // that system well conditioned whatever the weights are.
 
 import math
+import ./float_error
 import ./tridiagonal { Row }
 
 // The steps in start..end, whose values have to add up to total. A list of spans begins at step 0
 // and has no gaps. It may stop short of the last step, and the ratio stays as it was from there on.
 pub data Span { start: Size, end: Size, total: F64 } where start < end
 
+// The unrounded values, and an estimate of how far floats may have put each from the exact one.
+pub data FloatPath { values: List<F64>, errors: List<F64> } where values.size == errors.size
+
 pub spec fn fit_in(spans: [Span], size: Int) -> Bool {
   every span in spans { span.end <= size }
 }
 
 // Returns the path whose ratio to the indicator changes least.
-pub fn proportional_path(spans: [Span], indicator: [F64]) -> List<F64> {
+pub fn proportional_path(spans: [Span], indicator: [F64]) -> FloatPath {
   proved require fit_in(spans, indicator.size)
   proved require every value in indicator { value > 0.0 }
-  claim result.size == indicator.size
+  claim result.values.size == indicator.size
 
   // The indicator's scale doesn't affect the answer, so it's removed before it can overflow a sum.
-  largest = indicator.max() else return []
+  largest = indicator.max() else return even_path(spans, 0)
   (_, exponent) = largest.frexp()
-  weighted_path(spans, indicator.map(value => value.ldexp(-exponent)))
+  weights = indicator.map(value => value.ldexp(-exponent))
+  FloatPath { values: weighted_path(spans, weights), errors: float_error.estimate(spans, weights) }
 }
 
 // Returns the path whose difference from the indicator changes least.
-pub fn additive_path(spans: [Span], indicator: [F64]) -> List<F64> {
+pub fn additive_path(spans: [Span], indicator: [F64]) -> FloatPath {
   proved require fit_in(spans, indicator.size)
-  claim result.size == indicator.size
+  claim result.values.size == indicator.size
 
   // The indicator's level doesn't affect the answer, so it's removed before it can swamp the
   // totals.
-  level = indicator.last() else return []
+  level = indicator.last() else return even_path(spans, 0)
   movements = indicator.map(value => value - level)
   unexplained = spans.map(span => {
     Span { ..span, total: span.total - math.exact_sum(movements[span.start..span.end]) }
   })
 
-  var path = even_path(unexplained, indicator.size)
-  for at, movement in movements { path[at] += movement }
-  path
+  // Movements that cancel each other, or the total, still leave their errors behind.
+  gross = spans.map(span => {
+    moved = movements[span.start..span.end].sum(movement => movement.abs())
+    Span { ..span, total: span.total.abs() + moved }
+  })
+
+  weights = List.filled(indicator.size, 1.0)
+  var values = weighted_path(unexplained, weights), errors = float_error.estimate(gross, weights)
+  for at, movement in movements {
+    values[at] += movement
+    errors[at] += 2.0 * F64.epsilon() * movement.abs()
+  }
+
+  FloatPath { values, errors }
 }
 
 // Returns the path that itself changes least.
-pub fn even_path(spans: [Span], size: Size) -> List<F64> {
+pub fn even_path(spans: [Span], size: Size) -> FloatPath {
   proved require fit_in(spans, size)
-  claim result.size == size
+  claim result.values.size == size
 
-  weighted_path(spans, List.filled(size, 1.0))
+  weights = List.filled(size, 1.0)
+  FloatPath { values: weighted_path(spans, weights), errors: float_error.estimate(spans, weights) }
 }
 
 fn weighted_path(spans: [Span], weights: [F64]) -> List<F64> {

@@ -25,10 +25,10 @@ fn spans_of(constraints: [Constraint]) -> List<Span> {
 }
 
 // The tolerance is relative to the largest of the expected values.
-fn expect_close(found: [F64], expected: [F64]) {
+fn expect_close(found: FloatPath, expected: [F64]) {
   tolerance = 1e-12 * (1.0 + (expected.map(value => value.abs()).max() else 0.0))
-  expect found.size == expected.size
-  for at, value in found { expect value.is_near(expected[at], tolerance) }
+  expect found.values.size == expected.size
+  for at, value in found.values { expect value.is_near(expected[at], tolerance) }
 }
 
 test "the even path is the model's" (steps: Steps) {

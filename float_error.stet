@@ -1,0 +1,56 @@
+// Estimates how far floats may have put a path from the exact one, so that rounding can recognize a
+// tie. The factors come from comparing paths with the exact model, and aren't proved.
+//
+// A value's own size isn't enough to go by, since a small one can be what's left when the pulls of
+// two large neighbors cancel out. One estimate for the whole series wouldn't do either, since a
+// huge total would then blur the rounding of periods that it has no effect on.
+
+import ./smoothing { Span }
+
+// Returns an error for each step of the path that has these spans and weights.
+pub fn estimate(spans: [Span], take weights: List<F64>) -> List<F64> {
+  proved require smoothing.fit_in(spans, weights.size)
+  claim result.size == weights.size
+
+  pulls = pulls_on(spans, weights)
+  for at, span in spans {
+    whole = weights[span.start..span.end].sum()
+    level_error = 2.0 * F64.epsilon() * span.total.abs() / whole
+    shape_error = 4.0 * F64.epsilon() * F64(span.end - span.start).sqrt() * pulls[at]
+
+    // The total fixes the span's level, so a step that has all of its weight has no shape to miss.
+    var ratio_error = 0.0
+    for edit weight in weights[span.start..span.end] {
+      ratio_error = level_error + shape_error * (1.0 - weight / whole)
+      weight *= ratio_error
+    }
+
+    if at + 1 == spans.size {
+      for edit weight in weights[span.end..] { weight *= ratio_error }
+    }
+  }
+
+  weights
+}
+
+// Returns the size of the largest mean ratio that bends each span, allowing for its distance.
+fn pulls_on(spans: [Span], weights: [F64]) -> List<F64> {
+  proved require smoothing.fit_in(spans, weights.size)
+  claim result.size == spans.size
+
+  // A span with no neighbor isn't bent at all.
+  if spans.size == 1 { return [0.0] }
+
+  var pulls = spans.map(span => span.total.abs() / weights[span.start..span.end].sum())
+  var from_before = 0.0, from_after = 0.0
+  for at, span in spans { pass_through(span, edit pulls[at], edit from_before) }
+  for at, span in reverse spans { pass_through(span, edit pulls[at], edit from_after) }
+  pulls
+}
+
+// Carries a pull across one span, where it fades by half. A single step is fixed, and so stops it.
+fn pass_through(span: Span, edit pull: F64, edit passing: F64) {
+  arriving = if span.end - span.start > 1 { passing } else { 0.0 }
+  passing = max(pull, arriving / 2.0)
+  pull = max(pull, arriving)
+}

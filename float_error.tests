@@ -1,0 +1,66 @@
+import big { Integer }
+import random
+import ./model { Constraint, ExactPath }
+import ./smoothing { FloatPath }
+
+// Rounding adds up the errors from the start of each span, so that's how they're compared.
+fn expect_covered(found: FloatPath, exact: ExactPath, spans: [Span]) {
+  var drift = 0.0, allowed = 0.0
+  for at, value in found.values {
+    if spans.any(span => span.end == at) {
+      drift = 0.0
+      allowed = 0.0
+    }
+
+    // The difference is taken exactly, since it's often below a float's last digit.
+    scaled = Integer.from_float(value.ldexp(256)) else panic("the value isn't finite")
+    difference = scaled.mul(exact.denominator).sub(exact.numerators[at].shl(256))
+    drift += difference.divide_to_float(exact.denominator.shl(256)) else panic("it's far out")
+    allowed += found.errors[at]
+    expect drift.abs() <= allowed
+  }
+}
+
+test "the estimate covers the real error, with totals and readings of very mixed sizes" (
+  seed: Int,
+) {
+  longest = each(3, 35, 366)
+  var rng = random.new(seed), constraints = List<Constraint>(), start = 0
+  total_powers = rng.between(1, 50)
+  for _ in 0..rng.between(1, 8) {
+    end = start + rng.between(1, if rng.chance(0.3) { 2 } else { longest })
+    total = if rng.chance(0.3) { 0 } else { rng.between(-1000, 1000) << rng.below(total_powers) }
+    constraints.push(Constraint { start, end, total })
+    start = end
+  }
+
+  spans = constraints.map(each => Span { start: each.start, end: each.end, total: F64(each.total) })
+  size = start + rng.below(longest)
+  powers = rng.between(1, 40)
+  indicator = List.filled_by(size, _ => F64(rng.between(1, 1000) << rng.below(powers)))
+  ones = List.filled(size, 1.0)
+  zeros = List.filled(size, 0.0)
+  for (found, weights, offsets) in [
+    (smoothing.even_path(spans, size), ones, zeros),
+    (smoothing.additive_path(spans, indicator), ones, indicator),
+    (smoothing.proportional_path(spans, indicator), indicator, zeros),
+  ] {
+    expect_covered(found, model.exact_path(constraints, weights, offsets), spans)
+  }
+}
+
+// Returns the estimate for the last step, when a huge total is followed by totals of 100.
+fn last_error(lengths: [Size]) -> F64 {
+  var spans: List<Span> = [Span { start: 0, end: 30, total: 1e18 }], start = 30
+  for length in lengths {
+    spans.push(Span { start, end: start + length, total: 100.0 })
+    start += length
+  }
+
+  estimate(spans, List.filled(start, 1.0))[start - 1]
+}
+
+test "a huge total adds nothing to the estimate far away, or beyond a single step" {
+  expect last_error([30; 60]) < 1e-13
+  expect last_error([1, 30]) < 1e-12
+}
