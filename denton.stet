@@ -173,7 +173,7 @@ pub fn spread(
 
   (path, method) = find_path(spans_of(periods, frozen), size, indicator, adjustment)
   Series {
-    values: round_path(path.values, periods, frozen),
+    values: round_path(path, periods, frozen),
     statuses: List.filled_by(size, step => status_at(step, frozen.size, finished)),
     method,
   }
@@ -283,10 +283,13 @@ fn find_path(
 }
 
 // Returns the frozen values, and then the rest of the path in whole numbers.
-fn round_path(path: [F64], periods: [Period], frozen: [Int]) -> List<Int> fails Refusal {
-  proved require none_empty(periods) and max(frozen.size, steps_in(periods)) <= path.size
+fn round_path(path: FloatPath, periods: [Period], frozen: [Int]) -> List<Int> fails Refusal {
+  proved require none_empty(periods) and max(frozen.size, steps_in(periods)) <= path.values.size
   proved require none_contradicted(frozen, periods)
-  claim if succeeds { result.size == path.size and meets_totals(result, periods) }
+  claim if succeeds {
+    result.size == path.values.size and meets_totals(result, periods)
+  }
+
   claim if succeeds { begins_with(result, frozen) }
 
   var values = copy frozen, start = 0
@@ -297,13 +300,16 @@ fn round_path(path: [F64], periods: [Period], frozen: [Int]) -> List<Int> fails 
     end = start + period.length
     if end > values.size {
       rest = period.total - rounding.wide_sum(values[start..])
-      values.append(rounding.round_to_total(path[values.size..end], rest) else fail :out_of_range)
+      first = values.size
+      rounded = rounding.round_to_total(path.values[first..end], path.errors[first..end], rest)
+      values.append(rounded else fail :out_of_range)
     }
 
     start = end
   }
 
-  values.append(rounding.round(path[values.size..]) else fail :out_of_range)
+  provisional = rounding.round(path.values[values.size..], path.errors[values.size..])
+  values.append(provisional else fail :out_of_range)
   values
 }
 

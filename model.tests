@@ -47,6 +47,24 @@ pub fn ExactPath.floats(self) -> List<F64> {
   })
 }
 
+// Rounds the steps in start..end. Each takes the whole number on whichever side of it leaves the
+// running sum nearer the path's. On a tie that's the side toward zero, so the unit is left for
+// later.
+pub fn ExactPath.rounded(self, start: Int, end: Int) -> List<Int> {
+  var values = List<Int>(), owed = Integer.from_int(0)
+  for numerator in @numerators[start..end] {
+    division = numerator.div_rem_truncated(@denominator) else never
+    unit = division.remainder.sign()
+    if_kept = owed.add(division.remainder)
+    if_paid = if_kept.sub(@denominator.mul_int(unit))
+    pays = if_paid.abs().compare(if_kept.abs()) < 0
+    owed = if pays { if_paid } else { if_kept }
+    values.push((division.quotient.to_int() else panic("too large")) + if pays { unit } else { 0 })
+  }
+
+  values
+}
+
 // Solves the same conditions as `best_path`, for series that are too long for it. They say that r
 // bends at each step by its weight times its constraints' multipliers. So r is a constant plus a
 // multiple of one known curve for each constraint, and only those numbers are unknown.

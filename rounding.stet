@@ -3,18 +3,25 @@
 // The running sum is what's rounded, so the units that the fractions add up to come at even
 // intervals. The largest remainder method would bunch them together, and so put a jump in a level
 // path.
+//
+// On a tie, the unit waits for a later step. Floats seldom land on a tie exactly, so each value
+// comes with an error, and a running sum that's within its errors of a tie is taken for one.
+
+// The errors are cautious, so with huge totals they'd make a tie of almost anything.
+const max_slack = 0.0625
 
 // Rounds a period that has no total. Returns none if a value doesn't fit in an Int.
-pub fn round(path: [F64]) -> List<Int>? {
+pub fn round(path: [F64], errors: [F64]) -> List<Int>? {
+  require errors.size == path.size
   claim if result is some(values) { values.size == path.size }
 
-  to_ints(carry_fractions(path))
+  to_ints(carry_fractions(path, errors))
 }
 
 // Rounds a period whose path adds up to total, as nearly as floats can. Returns none if a value
 // doesn't fit in an Int.
-pub fn round_to_total(path: [F64], total: i128) -> List<Int>? {
-  require not path.is_empty()
+pub fn round_to_total(path: [F64], errors: [F64], total: i128) -> List<Int>? {
+  require not path.is_empty(), errors.size == path.size
   claim if result is some(values) { values.size == path.size and values.sum() == total }
 
   if not path.all(value => value.is_finite()) { return none }
@@ -22,7 +29,7 @@ pub fn round_to_total(path: [F64], total: i128) -> List<Int>? {
   // The largest value is whatever the others leave. That's just its own rounding, until totals are
   // so large that floats miss whole units, and then it's the value that the error disturbs least.
   largest = path.find_max_by(value => value.abs()) else never
-  var rounded = carry_fractions(path)
+  var rounded = carry_fractions(path, errors)
   rounded[largest] = 0.0
   var values = try to_ints(rounded)
   values[largest] = try Int.of(try total.checked_sub(wide_sum(values)))
@@ -38,22 +45,29 @@ pub fn wide_sum(values: [Int]) -> i128 {
 }
 
 // Moves each value to the whole number just below or above it, so that the running sum stays within
-// half a unit of the path's.
-fn carry_fractions(path: [F64]) -> List<F64> {
+// half a unit of the path's, give or take its errors.
+fn carry_fractions(path: [F64], errors: [F64]) -> List<F64> {
+  require errors.size == path.size
   claim result.size == path.size
 
-  var rounded = List<F64>(), carry = 0.0
-  for value in path {
-    whole = value.trunc()
+  var rounded = List<F64>(), carry = 0.0, carry_error = 0.0
+  for at, value in path {
+    // A whole number that floats have left just short mustn't lose its unit to a tied carry.
+    whole = (value + slack_for(errors[at]) * value.sign()).trunc()
     carry += value - whole
+    carry_error += errors[at] + F64.epsilon()
 
-    // A carry of exactly a half is kept. If it were paid out, the next step would take it back.
-    extra = if carry.abs() > 0.5 { carry.sign() } else { 0.0 }
+    // A carry of a half is kept. If it were paid out, the next step would take it back.
+    extra = if carry.abs() > 0.5 + slack_for(carry_error) { carry.sign() } else { 0.0 }
     carry -= extra
     rounded.push(whole + extra)
   }
 
   rounded
+}
+
+fn slack_for(error: F64) -> F64 {
+  if 0.0 <= error <= max_slack { error } else { max_slack }
 }
 
 fn to_ints(wholes: [F64]) -> List<Int>? {

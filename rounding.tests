@@ -1,17 +1,38 @@
+// These round a path that has no errors.
+fn round_exact(path: [F64]) -> List<Int>? { round(path, path.map(_ => 0.0)) }
+
+fn round_exact_to(path: [F64], total: i128) -> List<Int>? {
+  round_to_total(path, path.map(_ => 0.0), total)
+}
+
 test "the spare units of a level path come at even intervals" {
-  expect round_to_total([0.25; 8], 2) == some([0, 0, 1, 0, 0, 0, 1, 0])
-  expect round_to_total([-10.5; 4], -42) == some([-10, -11, -10, -11])
+  expect round_exact_to([0.25; 8], 2) == some([0, 0, 1, 0, 0, 0, 1, 0])
+  expect round_exact_to([-10.5; 4], -42) == some([-10, -11, -10, -11])
 }
 
 test "a carry of a half leaves whole values alone" {
-  expect round([0.5, 0.0, 3.0, 0.5]) == some([0, 0, 3, 1])
+  expect round_exact([0.5, 0.0, 3.0, 0.5]) == some([0, 0, 3, 1])
+}
+
+test "a running sum is a tie only if it's within its errors of one" {
+  expect round([0.25, 0.2515, 0.4985], [0.001; 3]) == some([0, 0, 1])
+  expect round([0.25, 0.2525, 0.4975], [0.001; 3]) == some([0, 1, 0])
+}
+
+test "a carry of a half leaves alone a value that's within its error of being whole" {
+  expect round([-0.5, 2.9999, -0.5], [0.001; 3]) == some([0, 3, -1])
+}
+
+test "a huge error doesn't make a tie of everything" {
+  error = each(1.0, F64.infinity(), F64.nan())
+  expect round([0.6, 0.4], [error; 2]) == some([1, 0])
 }
 
 test "each value is next to the path, and the running sum is within a half" (
   sixteenths: List<i32>,
 ) {
   path = sixteenths.map(count => F64(count) / 16.0)
-  values = round(path) else panic("these values all fit")
+  values = round_exact(path) else panic("these values all fit")
   var drift = 0.0
   for at, value in values {
     drift += F64(value) - path[at]
@@ -21,24 +42,24 @@ test "each value is next to the path, and the running sum is within a half" (
 
 test "a total that the path meets doesn't change its rounding" (tenths: List<i32>, total: i32) {
   path = tenths.map(count => F64(count) / 10.0) + [F64(Int(total) * 10 - tenths.sum()) / 10.0]
-  expect round_to_total(path, total) == round(path)
+  expect round_exact_to(path, total) == round_exact(path)
 }
 
 test "the units that floats miss go to the largest value" {
-  expect round_to_total([3.0, 1e18, 2.0], 1_000_000_000_000_000_012)
+  expect round_exact_to([3.0, 1e18, 2.0], 1_000_000_000_000_000_012)
     == some([3, 1_000_000_000_000_000_007, 2])
 }
 
 test "a total at either end of Int's range is met" {
   total = each(Int.min_value(), Int.max_value())
-  expect round_to_total([F64(total)], total) == some([total])
+  expect round_exact_to([F64(total)], total) == some([total])
 }
 
 test "a value that doesn't fit in an Int is refused" {
   value = each(1e19, -1e19, F64.infinity(), F64.nan())
-  expect round([1.0, value]) is none
-  expect round_to_total([value, -value], 0) is none
+  expect round_exact([1.0, value]) is none
+  expect round_exact_to([value, -value], 0) is none
 }
 
-expect round_to_total([1e19], 10_000_000_000_000_000_000) is none
-expect round_to_total([F64.infinity(), 1.0], 5) is none
+expect round_exact_to([1e19], 10_000_000_000_000_000_000) is none
+expect round_exact_to([F64.infinity(), 1.0], 5) is none
