@@ -293,6 +293,7 @@ fn round_path(path: FloatPath, periods: [Period], frozen: [Int]) -> List<Int> fa
   claim if succeeds { begins_with(result, frozen) }
 
   var values = copy frozen, start = 0
+  values.reserve(path.values.size - frozen.size)
   for at, period in periods {
     invariant start == steps_in(periods[..at]) and values.size == max(start, frozen.size)
     invariant begins_with(values, frozen) and meets_totals(values, periods[..at])

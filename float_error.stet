@@ -7,14 +7,15 @@
 
 import ./smoothing { Span }
 
-// Returns an error for each step of the path that has these spans and weights.
-pub fn estimate(spans: [Span], take weights: List<F64>) -> List<F64> {
-  proved require smoothing.fit_in(spans, weights.size)
+// Returns an error for each step of the path that has these spans and weights. `span_weights` has
+// the sum of the weights in each span.
+pub fn estimate(spans: [Span], span_weights: [F64], take weights: List<F64>) -> List<F64> {
+  proved require smoothing.fit_in(spans, weights.size) and span_weights.size == spans.size
   claim result.size == weights.size
 
-  pulls = pulls_on(spans, weights)
+  pulls = pulls_on(spans, span_weights)
   for at, span in spans {
-    whole = weights[span.start..span.end].sum()
+    whole = span_weights[at]
     level_error = 2.0 * F64.epsilon() * span.total.abs() / whole
     shape_error = 4.0 * F64.epsilon() * F64(span.end - span.start).sqrt() * pulls[at]
 
@@ -34,14 +35,14 @@ pub fn estimate(spans: [Span], take weights: List<F64>) -> List<F64> {
 }
 
 // Returns the size of the largest mean ratio that bends each span, allowing for its distance.
-fn pulls_on(spans: [Span], weights: [F64]) -> List<F64> {
-  proved require smoothing.fit_in(spans, weights.size)
+fn pulls_on(spans: [Span], span_weights: [F64]) -> List<F64> {
+  proved require span_weights.size == spans.size
   claim result.size == spans.size
 
   // A span with no neighbor isn't bent at all.
   if spans.size == 1 { return [0.0] }
 
-  var pulls = spans.map(span => span.total.abs() / weights[span.start..span.end].sum())
+  var pulls = List.filled_by(spans.size, at => spans[at].total.abs() / span_weights[at])
   var from_before = 0.0, from_after = 0.0
   for at, span in spans { pass_through(span, edit pulls[at], edit from_before) }
   for at, span in reverse spans { pass_through(span, edit pulls[at], edit from_after) }

@@ -57,7 +57,7 @@ fn last_error(lengths: [Size]) -> F64 {
     start += length
   }
 
-  estimate(spans, List.filled(start, 1.0))[start - 1]
+  estimate(spans, spans.map(span => F64(span.end - span.start)), List.filled(start, 1.0))[start - 1]
 }
 
 test "a huge total adds nothing to the estimate far away, or beyond a single step" {

@@ -51,6 +51,7 @@ fn carry_fractions(path: [F64], errors: [F64]) -> List<F64> {
   claim result.size == path.size
 
   var rounded = List<F64>(), carry = 0.0, carry_error = 0.0
+  rounded.reserve(path.size)
   for at, value in path {
     // A whole number that floats have left just short mustn't lose its unit to a tied carry.
     whole = (value + slack_for(errors[at]) * value.sign()).trunc()
@@ -76,6 +77,7 @@ fn to_ints(wholes: [F64]) -> List<Int>? {
   }
 
   var values = List<Int>()
+  values.reserve(wholes.size)
   for whole in wholes { values.push(try whole.to_int()) }
   values
 }

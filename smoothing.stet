@@ -32,8 +32,7 @@ pub fn proportional_path(spans: [Span], indicator: [F64]) -> FloatPath {
   // The indicator's scale doesn't affect the answer, so it's removed before it can overflow a sum.
   largest = indicator.max() else return even_path(spans, 0)
   (_, exponent) = largest.frexp()
-  weights = indicator.map(value => value.ldexp(-exponent))
-  FloatPath { values: weighted_path(spans, weights), errors: float_error.estimate(spans, weights) }
+  weighted_path(spans, spans, indicator.map(value => value.ldexp(-exponent)))
 }
 
 // Returns the path whose difference from the indicator changes least.
@@ -55,14 +54,13 @@ pub fn additive_path(spans: [Span], indicator: [F64]) -> FloatPath {
     Span { ..span, total: span.total.abs() + moved }
   })
 
-  weights = List.filled(indicator.size, 1.0)
-  var values = weighted_path(unexplained, weights), errors = float_error.estimate(gross, weights)
+  var path = weighted_path(unexplained, gross, List.filled(indicator.size, 1.0))
   for at, movement in movements {
-    values[at] += movement
-    errors[at] += 2.0 * F64.epsilon() * movement.abs()
+    path.values[at] += movement
+    path.errors[at] += 2.0 * F64.epsilon() * movement.abs()
   }
 
-  FloatPath { values, errors }
+  path
 }
 
 // Returns the path that itself changes least.
@@ -70,40 +68,42 @@ pub fn even_path(spans: [Span], size: Size) -> FloatPath {
   proved require fit_in(spans, size)
   claim result.values.size == size
 
-  weights = List.filled(size, 1.0)
-  FloatPath { values: weighted_path(spans, weights), errors: float_error.estimate(spans, weights) }
+  weighted_path(spans, spans, List.filled(size, 1.0))
 }
 
-fn weighted_path(spans: [Span], weights: [F64]) -> List<F64> {
-  proved require fit_in(spans, weights.size)
-  claim result.size == weights.size
+// `gross` is the same spans, each with the size of all that its total was worked out from.
+fn weighted_path(spans: [Span], gross: [Span], take weights: List<F64>) -> FloatPath {
+  proved require fit_in(spans, weights.size) and fit_in(gross, weights.size)
+  proved require gross.size == spans.size
+  claim result.values.size == weights.size
 
-  heights = tridiagonal.solve(hat_equations(spans, weights))
+  span_weights = spans.map(span => math.exact_sum(weights[span.start..span.end]))
+  heights = tridiagonal.solve(hat_equations(spans, span_weights, weights))
   var path = List.filled(weights.size, 0.0), last_ratio = 0.0
   for at, span in spans {
     falling = if at > 0 { heights[at - 1] } else { 0.0 }
     rising = if at < heights.size { heights[at] } else { 0.0 }
     own_weights = weights[span.start..span.end]
     changes = splits(own_weights).map(split => rising * split.before + falling * split.after)
-    for step, ratio in ratios(own_weights, changes, span.total) {
+    for step, ratio in ratios(own_weights, span_weights[at], changes, span.total) {
       path[span.start + step] = own_weights[step] * ratio
       last_ratio = ratio
     }
   }
 
   for step in (spans.last()?.end else 0)..weights.size { path[step] = weights[step] * last_ratio }
-  path
+  FloatPath { values: path, errors: float_error.estimate(gross, span_weights, weights) }
 }
 
 // Returns an equation for each boundary between two spans, whose unknown is the height of its hat.
-fn hat_equations(spans: [Span], weights: [F64]) -> List<Row> {
-  proved require fit_in(spans, weights.size)
+fn hat_equations(spans: [Span], span_weights: [F64], weights: [F64]) -> List<Row> {
+  proved require fit_in(spans, weights.size) and span_weights.size == spans.size
   claim result.size == max(spans.size - 1, 0)
 
   var rows = List<Row>()
   for at, span in spans {
     own_weights = weights[span.start..span.end]
-    mean_ratio = span.total / math.exact_sum(own_weights)
+    mean_ratio = span.total / span_weights[at]
     shares = splits(own_weights)
     if at > 0 {
       edit row = rows[at - 1]
@@ -148,7 +148,7 @@ fn splits(weights: [F64]) -> List<Split> {
 }
 
 // Returns the ratios in one span, given how each differs from the one before it.
-fn ratios(weights: [F64], changes: [F64], total: F64) -> List<F64> {
+fn ratios(weights: [F64], span_weight: F64, changes: [F64], total: F64) -> List<F64> {
   require changes.size + 1 == weights.size
 
   // This works outward from the heaviest step, where an error in the ratio would cost the most.
@@ -157,6 +157,6 @@ fn ratios(weights: [F64], changes: [F64], total: F64) -> List<F64> {
   for at in heaviest..changes.size { offsets[at + 1] = offsets[at] + changes[at] }
   for at in reverse 0..heaviest { offsets[at] = offsets[at + 1] - changes[at] }
 
-  base = (total - math.exact_dot(weights, offsets)) / math.exact_sum(weights)
+  base = (total - math.exact_dot(weights, offsets)) / span_weight
   offsets.map(offset => base + offset)
 }
