@@ -67,17 +67,18 @@ pub fn ExactPath.rounded(self, start: Int, end: Int) -> List<Int> {
 
 // Solves the same conditions as `best_path`, for series that are too long for it. They say that r
 // bends at each step by its weight times its constraints' multipliers. So r is a constant plus a
-// multiple of one known curve for each constraint, and only those numbers are unknown.
+// multiple of one known curve for each constraint, and only those numbers are unknown. The weights
+// and offsets may be any finite numbers.
 pub fn exact_path(constraints: [Constraint], weights: [F64], offsets: [F64]) -> ExactPath {
-  whole_weights = weights.map(whole)
-  whole_offsets = offsets.map(whole)
+  (whole_weights, _) = doubled_until_whole(weights)
+  (whole_offsets, doublings) = doubled_until_whole(offsets)
   var curves = constraints.map(constraint => curve_of(constraint, whole_weights))
   curves.push(weights.map(_ => Integer.from_int(1)))
   shapes = curves.map(curve => List.filled_by(curve.size, t => curve[t].mul(whole_weights[t])))
 
   var matrix = constraints.map(constraint => {
     Constraint { start, end, total } = constraint
-    target = Integer.from_int(total).sub(sum_of(whole_offsets[start..end]))
+    target = Integer.from_int(total).shl(doublings).sub(sum_of(whole_offsets[start..end]))
     shapes.map(shape => sum_of(shape[start..end])) + [target]
   })
 
@@ -93,7 +94,7 @@ pub fn exact_path(constraints: [Constraint], weights: [F64], offsets: [F64]) -> 
     sum_of(terms).add(whole_offsets[t].mul(determinant)).mul_int(determinant.sign())
   })
 
-  ExactPath { numerators, denominator: determinant.abs() }
+  ExactPath { numerators, denominator: determinant.abs().shl(doublings) }
 }
 
 // Returns the curve that starts level at 0, and bends by the weight at each of a constraint's
@@ -107,6 +108,18 @@ fn curve_of(constraint: Constraint, weights: [Integer]) -> List<Integer> {
   }
 
   curve
+}
+
+// Returns the numbers times a power of 2 that makes them all whole, and that power's exponent.
+fn doubled_until_whole(numbers: [F64]) -> (List<Integer>, Size) {
+  fractions = numbers.filter(number => number != number.trunc())
+  doublings = fractions.map(number => 53 - number.frexp().1).max() else 0
+  wholes = numbers.map(number => {
+    (digits, exponent) = number.frexp()
+    whole(digits.ldexp(53)).shl(exponent + doublings).shr(53)
+  })
+
+  (wholes, doublings)
 }
 
 fn sum_of(numbers: [Integer]) -> Integer {
@@ -150,4 +163,10 @@ test "the model solves a case that was worked by hand" {
 
   expect best_path(constraints, [1.0; 4], [0.0; 4]) == [-1.0, 1.0, 5.0, 7.0]
   expect exact_path(constraints, [1.0; 4], [0.0; 4]).floats() == [-1.0, 1.0, 5.0, 7.0]
+}
+
+test "the model takes fractions" {
+  constraints = [Constraint { start: 0, end: 2, total: 7 }]
+  expect exact_path(constraints, [0.25, 1.5], [0.0; 2]).floats() == [1.0, 6.0]
+  expect exact_path(constraints, [1.0; 2], [-0.25, 1.5]).floats() == [2.625, 4.375]
 }

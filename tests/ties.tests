@@ -2,7 +2,7 @@
 
 import denton { Adjustment, Period }
 import random
-import ../model { Constraint }
+import ./reference
 
 test "a tied unit goes to the later step, at any level" {
   expect denton.spread([Period { length: 6, total: 7 }]).values == [1, 1, 1, 2, 1, 1]
@@ -36,27 +36,12 @@ test "a tie is seen between two large totals whose pulls cancel out" (large: i32
   expect values[side.length..side.length + 2] == [0, 1]
 }
 
-// Expects just the values that exact arithmetic gives. Only the first period may have frozen
-// values.
+// Expects just the values that exact arithmetic gives.
 fn expect_exact(periods: [Period], readings: [F64], adjustment: Adjustment, frozen: [Int] = []) {
-  var totals = List<Constraint>(), start = 0
-  for period in periods {
-    totals.push(Constraint { start, end: start + period.length, total: period.total })
-    start += period.length
-  }
-
-  constraints = totals + List.filled_by(frozen.size, at => {
-    Constraint { start: at, end: at + 1, total: frozen[at] }
-  })
-
-  path = match adjustment {
-    :proportional => model.exact_path(constraints, readings, readings.map(_ => 0.0))
-    :additive => model.exact_path(constraints, readings.map(_ => 1.0), readings)
-  }
-
-  expect denton.spread(periods, readings, adjustment, frozen, readings.size - start).values
-    == totals.flat_map(each => path.rounded(each.start, each.end))
-      + path.rounded(start, readings.size)
+  path = reference.exact_path(periods, readings, adjustment, frozen)
+  finished = reference.totals_of(periods).flat_map(total => path.rounded(total.start, total.end))
+  expect denton.spread(periods, readings, adjustment, frozen, readings.size - finished.size).values
+    == finished + path.rounded(finished.size, readings.size)
 }
 
 // Numbers this small give many ties, of both signs, and nothing that floats could mistake for one.

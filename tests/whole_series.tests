@@ -1,7 +1,9 @@
 // Tries `spread` on generated input, with all of its features at once.
 
 import denton { Adjustment, Period }
+import random
 import ../model { Constraint }
+import ./reference
 
 // A drawn step has an indicator reading, and a value that's used if it's frozen. It may also close
 // a period, with that total. The steps after the last one that does are the unfinished period.
@@ -55,14 +57,41 @@ test "the series is the model's path, rounded" (steps: Steps, frozen_steps: u8) 
     model.best_path(constraints, steps.map(_ => 1.0), readings)
   }
 
-  // Each value, and each running sum, is as close as whole numbers allow.
+  expect_rounded(series.values, expected)
+}
+
+// Each value, and each running sum, is as close as whole numbers allow.
+fn expect_rounded(values: [Int], expected: [F64]) {
   float_error = 1e-9 + 1e-13 * expected.sum(value => value.abs())
   var drift = 0.0
-  expect series.values.size == steps.size
-  for at, value in series.values {
+  expect values.size == expected.size
+  for at, value in values {
     drift += F64(value) - expected[at]
     expect F64(value).is_near(expected[at], 1.0 + float_error) and drift.abs() <= 0.5 + float_error
   }
+}
+
+test "uneven months and quarters of days give the model's path, rounded" (seed: Int) {
+  var rng = random.new(seed)
+  days = each(30, 91)
+  periods = List.filled_by(rng.between(3, 8), _ => {
+    Period { length: days + rng.between(-5, 5), total: rng.below(1_000_000_000) }
+  })
+
+  frozen = List.filled_by(rng.below(4), _ => rng.below(30_000_000))
+  unfinished = rng.below(days)
+  kind = each(Indicator.all)
+  adjustment = rng.choice(Adjustment.all) else never
+  readings = List.filled_by(periods.sum(period => period.length) + unfinished, _ => match kind {
+    :absent => 0.0
+    :positive => F64(rng.between(1, 300)) / 10.0
+    :with_negatives => F64(rng.between(-100, 300)) / 10.0
+  })
+
+  indicator = if kind is :absent { none } else { some(readings[..]) }
+  series = denton.spread(periods, indicator, adjustment, frozen, unfinished)
+  expected = reference.exact_path(periods, readings, adjustment, frozen).floats()
+  expect_rounded(series.values, expected)
 }
 
 type Length = Int where 1 <= it <= 40
@@ -87,7 +116,25 @@ test "publishing after each bill keeps all that was published before" (bills: Li
 test "a refund is spread as the charge was" (bills: List<Bill>) {
   charges = periods_from(bills)
   refunds = charges.map(period => Period { ..period, total: -period.total })
-  expect denton.spread(refunds).values == denton.spread(charges).values.map(value => -value)
+  unfinished = if bills.is_empty() { 0 } else { each(0, 40) }
+  expect denton.spread(refunds, unfinished: unfinished).values
+    == denton.spread(charges, unfinished: unfinished).values.map(value => -value)
+}
+
+test "only the last frozen value shapes what follows" (
+  earlier: List<i32>,
+  last: i16,
+  bills: List<Bill>,
+) {
+  later = periods_from(bills)
+  steps = earlier.size + 1 + later.sum(period => period.length) + 3
+  readings = List.filled_by(steps, step => F64(1 + step % 7))
+  adjustment = each(Adjustment.all)
+  frozen = earlier.map(value => Int(value) << 20) + [Int(last)]
+  with_history = [Period { length: frozen.size, total: frozen.sum() }] + later
+  without = [Period { length: 1, total: last }] + later
+  expect denton.spread(with_history, readings, adjustment, frozen, 3).values[earlier.size..]
+    == denton.spread(without, readings[earlier.size..], adjustment, [Int(last)], 3).values
 }
 
 data WildStep { reading: F64, published: Int, closes: Int? }
