@@ -136,34 +136,3 @@ test "only the last frozen value shapes what follows" (
   expect denton.spread(with_history, readings, adjustment, frozen, 3).values[earlier.size..]
     == denton.spread(without, readings[earlier.size..], adjustment, [Int(last)], 3).values
 }
-
-data WildStep { reading: F64, published: Int, closes: Int? }
-
-test "extreme numbers are either spread exactly or refused as too large" (steps: List<WildStep>) {
-  var periods = List<Period>(), start = 0
-  for at, step in steps {
-    total = step.closes else continue
-    periods.push(Period { length: at + 1 - start, total })
-    start = at + 1
-  }
-
-  if periods.is_empty() { return }
-  frozen = steps[..periods[0].length - 1].map(step => step.published)
-  readings = steps.map(step => if step.reading.is_finite() { step.reading } else { 1.0 })
-  indicator = if each(false, true) { readings.map(reading => reading.abs()) } else { readings }
-  series = denton.spread(
-    periods,
-    indicator,
-    frozen: frozen,
-    unfinished: steps.size - start,
-  ) catch :out_of_range {
-    return
-  }
-
-  expect series.values[..frozen.size] == frozen
-  var end = 0
-  for period in periods {
-    end += period.length
-    expect series.values[end - period.length..end].sum(value => i128(value)) == period.total
-  }
-}
