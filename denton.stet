@@ -131,6 +131,17 @@ pub fn spread(
     }
   }
 
+  // A number is too large only if the input or the unrounded path has a huge one.
+  claim if fails :out_of_range {
+    size = steps_in(periods) + unfinished
+    makes_sense
+      and not is_modest(
+        find_path(spans_of(periods, frozen), size, indicator, adjustment).0,
+        periods,
+        frozen,
+      )
+  }
+
   claim if fails :contradicted(at, total, frozen_sum) {
     0 <= at < periods.size
       and total == periods[at].total
@@ -140,7 +151,7 @@ pub fn spread(
   }
 
   // Malformed input is refused for a fault that it really has, at the first place that has it.
-  claim if fails :contradicted(_, _, _) or fails :out_of_range { makes_sense }
+  claim if fails :contradicted(_, _, _) { makes_sense }
   claim if fails :empty_period(at) { is_first_empty(periods, at) }
   claim if fails :negative_unfinished { unfinished < 0 }
   claim if fails :too_many_steps {
@@ -291,6 +302,7 @@ fn round_path(path: FloatPath, periods: [Period], frozen: [Int]) -> List<Int> fa
   }
 
   claim if succeeds { begins_with(result, frozen) }
+  claim if is_modest(path, periods, frozen) { succeeds }
 
   var values = copy frozen, start = 0
   values.reserve(path.values.size - frozen.size)
@@ -302,6 +314,13 @@ fn round_path(path: FloatPath, periods: [Period], frozen: [Int]) -> List<Int> fa
     if end > values.size {
       rest = period.total - rounding.wide_sum(values[start..])
       first = values.size
+      proof rounding.gross_of_part(path.values, first, end)
+      prove rounding.magnitude(values[start..].sum())
+          <= frozen.sum(value => rounding.magnitude(value)) by {
+        tail_within_gross(frozen, min(start, frozen.size))
+        prove values[start..] == frozen[min(start, frozen.size)..]
+      }
+
       rounded = rounding.round_to_total(path.values[first..end], path.errors[first..end], rest)
       values.append(rounded else fail :out_of_range)
     }
@@ -309,6 +328,7 @@ fn round_path(path: FloatPath, periods: [Period], frozen: [Int]) -> List<Int> fa
     start = end
   }
 
+  proof rounding.gross_of_part(path.values, values.size, path.values.size)
   provisional = rounding.round(path.values[values.size..], path.errors[values.size..])
   values.append(provisional else fail :out_of_range)
   values
@@ -390,4 +410,19 @@ pub spec fn is_called_for(method: Method, indicator: [F64]?, adjustment: Adjustm
       and is_positive(readings[..step])
       and not (readings[step] > 0.0)
   }
+}
+
+// Whether the path, the frozen values and any one total add up to a safe size, without their signs.
+spec fn is_modest(path: FloatPath, periods: [Period], frozen: [Int]) -> Bool {
+  room = rounding.safe_size
+    - rounding.gross(path.values)
+    - frozen.sum(value => rounding.magnitude(value))
+  room >= 0 and every period in periods { rounding.magnitude(period.total) <= room }
+}
+
+proof fn tail_within_gross(values: [Int], start: Int) {
+  require 0 <= start <= values.size
+  claim rounding.magnitude(values[start..].sum()) <= values.sum(value => rounding.magnitude(value))
+
+  if values.size > 0 { tail_within_gross(values[1..], max(start - 1, 0)) }
 }

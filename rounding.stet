@@ -7,14 +7,21 @@
 // On a tie, the unit waits for a later step. Floats seldom land on a tie exactly, so each value
 // comes with an error, and a running sum that's within its errors of a tie is taken for one.
 
+part proofs/rounding
+
 // The errors are cautious, so with huge totals they'd make a tie of almost anything.
 const max_slack = 0.0625
+
+// Rounding is proved to succeed on numbers whose sizes add up to this. Many larger ones fit too.
+pub const safe_size = 4_000_000_000_000_000_000
 
 // Rounds a period that has no total. Returns none if a value doesn't fit in an Int.
 pub fn round(path: [F64], errors: [F64]) -> List<Int>? {
   require errors.size == path.size
   claim if result is some(values) { values.size == path.size }
+  claim if gross(path) <= safe_size { result is not none }
 
+  proof each_within_gross(path)
   to_ints(carry_fractions(path, errors))
 }
 
@@ -23,7 +30,9 @@ pub fn round(path: [F64], errors: [F64]) -> List<Int>? {
 pub fn round_to_total(path: [F64], errors: [F64], total: i128) -> List<Int>? {
   require not path.is_empty(), errors.size == path.size
   claim if result is some(values) { values.size == path.size and values.sum() == total }
+  claim if gross(path) + magnitude(total) <= safe_size { result is not none }
 
+  proof each_within_gross(path)
   if not path.all(value => value.is_finite()) { return none }
 
   // The largest value is whatever the others leave. That's just its own rounding, until totals are
@@ -32,6 +41,12 @@ pub fn round_to_total(path: [F64], errors: [F64], total: i128) -> List<Int>? {
   var rounded = carry_fractions(path, errors)
   rounded[largest] = 0.0
   var values = try to_ints(rounded)
+  prove if gross(path) <= safe_size {
+    magnitude(values.sum()) <= 2 * gross(path) + 4 * path.size
+  } by {
+    sum_stays_near(path, values)
+  }
+
   values[largest] = try Int.of(try total.checked_sub(wide_sum(values)))
   values
 }
@@ -49,10 +64,13 @@ pub fn wide_sum(values: [Int]) -> i128 {
 fn carry_fractions(path: [F64], errors: [F64]) -> List<F64> {
   require errors.size == path.size
   claim result.size == path.size
+  claim every at, value in path { stays_near(value, result[at]) }
 
   var rounded = List<F64>(), carry = 0.0, carry_error = 0.0
   rounded.reserve(path.size)
   for at, value in path {
+    invariant rounded.size == at and every i in 0..at { stays_near(path[i], rounded[i]) }
+
     // A whole number that floats have left just short mustn't lose its unit to a tied carry.
     whole = (value + slack_for(errors[at]) * value.sign()).trunc()
     carry += value - whole
@@ -61,6 +79,7 @@ fn carry_fractions(path: [F64], errors: [F64]) -> List<F64> {
     // A carry of a half is kept. If it were paid out, the next step would take it back.
     extra = if carry.abs() > 0.5 + slack_for(carry_error) { carry.sign() } else { 0.0 }
     carry -= extra
+    proof near_in_floats(value, whole + extra)
     rounded.push(whole + extra)
   }
 
@@ -76,8 +95,30 @@ fn to_ints(wholes: [F64]) -> List<Int>? {
     values.size == wholes.size and every at, whole in wholes { whole.to_int() == some(values[at]) }
   }
 
+  claim if result is none {
+    any whole in wholes { whole.to_int() is none }
+  }
+
   var values = List<Int>()
   values.reserve(wholes.size)
   for whole in wholes { values.push(try whole.to_int()) }
   values
+}
+
+pub spec fn magnitude(number: Int) -> Int {
+  if number < 0 { -number } else { number }
+}
+
+// The size of a value's whole part. A NaN, or a value beyond an Int, counts as huge.
+pub spec fn whole_size(value: F64) -> Int {
+  claim result >= 0
+
+  magnitude(value.to_int() else Int.max_value())
+}
+
+// What a path adds up to, without its signs or its fractions.
+pub spec fn gross(path: [F64]) -> Int {
+  claim result >= 0
+
+  path.sum(value => whole_size(value))
 }
