@@ -314,7 +314,6 @@ fn round_path(path: FloatPath, periods: [Period], frozen: [Int]) -> List<Int> fa
     if end > values.size {
       rest = period.total - rounding.wide_sum(values[start..])
       first = values.size
-      proof rounding.gross_of_part(path.values, first, end)
       prove rounding.magnitude(values[start..].sum())
           <= frozen.sum(value => rounding.magnitude(value)) by {
         tail_within_gross(frozen, min(start, frozen.size))
@@ -328,7 +327,6 @@ fn round_path(path: FloatPath, periods: [Period], frozen: [Int]) -> List<Int> fa
     start = end
   }
 
-  proof rounding.gross_of_part(path.values, values.size, path.values.size)
   provisional = rounding.round(path.values[values.size..], path.errors[values.size..])
   values.append(provisional else fail :out_of_range)
   values

@@ -7,8 +7,6 @@
 // On a tie, the unit waits for a later step. Floats seldom land on a tie exactly, so each value
 // comes with an error, and a running sum that's within its errors of a tie is taken for one.
 
-part proofs/rounding
-
 // The errors are cautious, so with huge totals they'd make a tie of almost anything.
 const max_slack = 0.0625
 
@@ -21,7 +19,6 @@ pub fn round(path: [F64], errors: [F64]) -> List<Int>? {
   claim if result is some(values) { values.size == path.size }
   claim if gross(path) <= safe_size { result is not none }
 
-  proof each_within_gross(path)
   to_ints(carry_fractions(path, errors))
 }
 
@@ -32,7 +29,6 @@ pub fn round_to_total(path: [F64], errors: [F64], total: i128) -> List<Int>? {
   claim if result is some(values) { values.size == path.size and values.sum() == total }
   claim if gross(path) + magnitude(total) <= safe_size { result is not none }
 
-  proof each_within_gross(path)
   if not path.all(value => value.is_finite()) { return none }
 
   // The largest value is whatever the others leave. That's just its own rounding, until totals are
@@ -41,11 +37,7 @@ pub fn round_to_total(path: [F64], errors: [F64], total: i128) -> List<Int>? {
   var rounded = carry_fractions(path, errors)
   rounded[largest] = 0.0
   var values = try to_ints(rounded)
-  prove if gross(path) <= safe_size {
-    magnitude(values.sum()) <= 2 * gross(path) + 4 * path.size
-  } by {
-    sum_stays_near(path, values)
-  }
+  prove if gross(path) <= safe_size { magnitude(values.sum()) <= 2 * gross(path) + 4 * path.size }
 
   values[largest] = try Int.of(try total.checked_sub(wide_sum(values)))
   values
@@ -121,4 +113,14 @@ pub spec fn gross(path: [F64]) -> Int {
   claim result >= 0
 
   path.sum(value => whole_size(value))
+}
+
+// This is far looser than rounding is, but it's enough to rule out overflow.
+spec fn stays_near(value: F64, rounded: F64) -> Bool {
+  whole_size(value) > safe_size or whole_size(rounded) <= 2 * whole_size(value) + 4
+}
+
+proof fn near_in_floats(value: F64, rounded: F64) {
+  require if value.abs() <= 5e18 { rounded.abs() <= 1.5 * value.abs() + 2.0 }
+  claim stays_near(value, rounded)
 }
