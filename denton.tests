@@ -67,6 +67,16 @@ test "with no indicator, neither adjustment is reported" {
   expect spread(periods_of([(2, 4)]), adjustment: each(Adjustment.all)).method == :no_indicator
 }
 
+test "each method prints as what was done" {
+  expect "{Method.no_indicator}" == "smoothed with no indicator"
+  expect "{Method.proportional}" == "proportional adjustment"
+  expect "{Method.additive}" == "additive adjustment"
+}
+
+test "an empty series may have an empty indicator" {
+  expect spread([], List<F64>(), each(Adjustment.all)).values.is_empty()
+}
+
 test "an indicator of the wrong size is refused" {
   size = each(0, 2, 4)
   expect spread(periods_of([(3, 30)]), List.filled(size, 1.0)) fails :indicator_size(3, size)
