@@ -25,8 +25,12 @@ fn spans_of(constraints: [Constraint]) -> List<Span> {
 }
 
 // The tolerance is relative to the largest of the expected values.
+fn tolerance_for(expected: [F64]) -> F64 {
+  1e-12 * (1.0 + (expected.map(value => value.abs()).max() else 0.0))
+}
+
 fn expect_close(found: FloatPath, expected: [F64]) {
-  tolerance = 1e-12 * (1.0 + (expected.map(value => value.abs()).max() else 0.0))
+  tolerance = tolerance_for(expected)
   expect found.values.size == expected.size
   for at, value in found.values { expect value.is_near(expected[at], tolerance) }
 }
@@ -47,12 +51,47 @@ test "the additive path is the model's, whatever the indicator's level" (steps: 
   expect_close(additive_path(spans_of(constraints), indicator), expected)
 }
 
-test "the proportional path is the model's, over 30 orders of magnitude" (steps: Steps) {
+fn expect_proportional(steps: [Step]) {
   constraints = constraints_of(steps)
   if constraints.is_empty() { return }
   indicator = steps.map(step => F64(step.digit).ldexp(step.power))
   expected = model.best_path(constraints, indicator, steps.map(_ => 0.0))
-  expect_close(proportional_path(spans_of(constraints), indicator), expected)
+  found = proportional_path(spans_of(constraints), indicator).values
+
+  // A value is the sum of a pull from each total. Where huge pulls cancel out, floats still leave
+  // an error in proportion to them. Elsewhere the usual tolerance applies.
+  pulls = constraints.map(pulling => {
+    alone =
+      constraints.map(each => if each == pulling { each } else { Constraint { ..each, total: 0 } })
+    model.exact_path(alone, indicator, steps.map(_ => 0.0)).floats()
+  })
+
+  expect found.size == expected.size
+  for at, value in found {
+    gross = pulls.sum(pull => pull[at].abs())
+    expect value.is_near(expected[at], max(tolerance_for(expected), 1e-14 * gross))
+  }
+}
+
+test "the proportional path is the model's, over 30 orders of magnitude" (steps: Steps) {
+  expect_proportional(steps)
+}
+
+test "huge pulls that cancel out leave only the error of their last digits" {
+  expect_proportional([
+    Step { digit: 1, power: 0, closes: 257 },
+    Step { digit: 1, power: 23, closes: none },
+    Step { digit: 1, power: 0, closes: 257 },
+    Step { digit: 1, power: 36, closes: none },
+  ])
+
+  expect_proportional([
+    Step { digit: 4, power: 4, closes: 8 },
+    Step { digit: 1, power: 20, closes: none },
+    Step { digit: 1, power: 20, closes: none },
+    Step { digit: 3, power: 4, closes: 1 },
+    Step { digit: 4, power: 3, closes: 8 },
+  ])
 }
 
 test "the model for long series agrees with the textbook one" (steps: Steps) {
