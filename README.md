@@ -53,21 +53,31 @@ Or it fails with a `Refusal`, which prints as a sentence:
 | `:indicator_size(expected, found)`, `:too_many_frozen(steps, frozen)` | A list doesn't fit the series. |
 | `:indicator_not_finite(step)` | The indicator has a NaN or an infinity. |
 | `:no_level` | There's an unfinished period, with no total or frozen value before it. |
-| `:out_of_range` | A value doesn't fit in an Int, or the indicator spans so many orders of magnitude (nearly 300) that floats overflow. |
+| `:out_of_range` | A value doesn't fit in an Int, as far as floats can tell (see Accuracy). |
 
-Time and memory are linear. Ten million steps in 30-step periods take about 0.3 s. Nothing limits the number of steps but memory, so check lengths that come from strangers.
+Time and memory are linear. Ten million steps in 30-step periods take about half a second. Nothing limits the number of steps but memory, so check lengths that come from strangers.
+
+## Accuracy
+The totals are exact at any size. The path is found in floats, so its error is about 1 part in 10¹³ of the values' sum, or of the sum of an additive indicator's movements if that's larger.
+- **Ties.** A running sum that's within its estimated float error of a half, and at most 1/16 from it, is rounded as a tie, so its unit goes to the later step. A level period comes out just as exact fractions would give it, while its total times its length is under 10¹⁴. The estimate grows with the square root of a period's length, and passes 1 part in 10¹³ at about 10,000 steps.
+- **A very wide indicator.** The error of a proportional path can be as many times larger as the largest reading is than the smallest. An indicator that spans about 15 orders of magnitude can lose the shape within a period. Beyond that, or with an additive range over 10³⁰, the error alone can cause `:out_of_range`. That's rare, until floats overflow at nearly 300 orders.
 
 ## What's proved
 For every input:
 - The series has a value for each step, and each period's values add up exactly to its total. So all that's before the unfinished period adds up to all of the totals.
 - The series begins with the frozen values, unchanged.
-- A total is refused if its period is wholly frozen and adds up to something else, and a `:contradicted` refusal gives a period that really does, with its true figures.
+- A total is refused if its period is wholly frozen and adds up to something else, and a `:contradicted` refusal gives the first period that does, with its true figures.
 - Proportional adjustment is used exactly when it's asked for and the indicator is positive throughout. A fallback is reported, with the first step that caused it.
 - Exactly the values that were passed as frozen are marked frozen, and exactly the unfinished period's other values are marked provisional. `firm_values()` returns all but the provisional ones.
-- Input that's well formed and has no contradiction is never refused, except as `:out_of_range`.
+- Malformed input is refused, ahead of any contradiction, for a fault that it really has and with its true figures. `:empty_period` and `:indicator_not_finite` name the first place with that fault.
+- Input that's well formed and has no contradiction is never refused, except as `:out_of_range`. That takes a NaN in the unrounded path, or else that path, the frozen values and the largest total adding up to over 4 × 10¹⁸ without their signs. This is about the path that the floats gave. That they give the right one is only tested.
 - No input causes a panic, short of running out of memory.
 
 ## What's only tested
-- That the path is the best one. It's compared with an exact solution of the textbook equations, on generated series of up to 12 steps, and with known answers for long ones.
-- That rounding leaves each value within 1 of that path, and each running sum within a half. The path is found in floats, so this holds up to an error of about 1 part in 10¹³ of the values' sum (or of an additive indicator's range, if that's larger). The totals are exact at any size.
-- That `:out_of_range` is kept for numbers that are too large, and that malformed input gets the refusal that the table gives.
+These are compared with an exact solution of the textbook equations, in big integers.
+- That the path is the best one: on generated series of up to 12 steps, and of 3 to 8 uneven periods from a week to a year of days, by each method. Longer series are checked against known answers.
+- That rounding leaves each value within 1 of that path, and each running sum within a half, apart from float error.
+- That a tied unit goes to the later step. That relies on the estimate of float error covering the real one, which is tested on periods of up to 366 steps, with indicators that span up to 12 orders of magnitude.
+- That a series whose exact values fit in Ints isn't refused as `:out_of_range`, short of the limits under Accuracy. It's tried near an Int's limit, on extreme numbers, and on a fixed sample of very wide indicators.
+
+It's also only tested that a refund is spread as the charge was, that only the last frozen value shapes what follows, and that refusals and methods print the right words.
