@@ -43,6 +43,12 @@ test "additive adjustment keeps the indicator's rises and falls" {
   expect series.values == [101, 105, 102, 108, 103] and series.method == :additive
 }
 
+test "a huge additive reading in the unfinished period leaves the finished ones their shape" {
+  indicator = [1.0, 5.0, 2.0, 8.0, 3.0, 1e17]
+  series = spread(periods_of([(3, 308), (2, 211)]), indicator, :additive, unfinished: 1)
+  expect series.firm_values() == [101, 105, 102, 108, 103]
+}
+
 // The quarterly series and yearly totals are those of Denton's 1971 paper.
 test "Denton's own example agrees with the model" {
   totals = [500, 400, 300, 400, 500]
