@@ -1,0 +1,42 @@
+// A huge or tiny reading mustn't disturb the periods that it has little or no bearing on.
+
+import denton { Adjustment, Period }
+import random
+import ./reference
+
+// Each period is judged by its own size, so a huge value elsewhere excuses nothing.
+test "each period is as accurate as its own values allow, wherever a huge reading is" (seed: Int) {
+  adjustment = each(Adjustment.all)
+  var rng = random.new(seed)
+  periods = List.filled_by(rng.between(1, 8), _ => {
+    Period { length: rng.between(1, 5), total: rng.between(-1000, 1000) }
+  })
+
+  unfinished = rng.below(3)
+  size = periods.sum(period => period.length) + unfinished
+  for stray in 0..size {
+    var readings = List.filled_by(size, _ => 1.0 + 99.0 * rng.float())
+    readings[stray] *= if adjustment is :additive { 1e16 } else { 1e10 }
+    expected = reference.exact_path(periods, readings, adjustment, []).floats()
+    values = denton.spread(periods, readings, adjustment, [], unfinished).values
+    for period in reference.totals_of(periods) {
+      tolerance = 1.0 + 1e-9 * expected[period.start..period.end].sum(value => value.abs())
+      for step in period.start..period.end {
+        expect F64(values[step]).is_near(expected[step], tolerance)
+      }
+    }
+  }
+}
+
+test "the readings in the unfinished period change no firm value" (seed: Int) {
+  adjustment = each(Adjustment.all)
+  var rng = random.new(seed)
+  periods = List.filled_by(rng.between(1, 4), _ => {
+    Period { length: rng.between(1, 31), total: rng.between(-100, 100) }
+  })
+
+  readings = List.filled_by(periods.sum(period => period.length), _ => F64(rng.between(100, 199)))
+  later = List.filled_by(rng.between(1, 3), _ => (1.0 + rng.float()).ldexp(rng.between(-20, 59)))
+  expect denton.spread(periods, readings + later, adjustment, [], later.size).firm_values()
+    == denton.spread(periods, readings, adjustment).values
+}
