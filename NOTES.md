@@ -4,7 +4,7 @@
 - **May a fine value be negative?** The spec doesn't say, and accounts can be negative, so here it may. As in any Denton benchmarking, the path can dip below zero where a very small total sits beside a large one, even if every input is positive.
 - **When do frozen values contradict a total?** Here, when its whole period is frozen and adds up to something else. A period that's partly frozen can always be met, since values may be negative: if 120 of a total of 100 is frozen, the steps that are left share -20.
 - **Can a provisional value be frozen?** Here it can. Whatever is passed as published history is kept and marked frozen, even in the unfinished period.
-- **Should an indicator that's too wide for floats be refused?** Here it isn't, and the totals are still met, but the shape can be lost. Totals of 7, 5 and 7 over 1, 2 and 1 steps, with readings of 1, 10¹⁷, 10¹⁷ and 1, give -20 and 25 in the middle, where the exact answer is 2 and 3. With 10³⁵ they're refused as `:out_of_range`. An additive indicator whose last reading is 10¹⁷ from the others loses the shape too.
+- **Should an indicator that's too wide for floats be refused?** Here it isn't, and the totals are still met, but the shape can be lost. Totals of 7, 5 and 7 over 1, 2 and 1 steps, with readings of 1, 10¹⁷, 10¹⁷ and 1, give -20 and 25 in the middle, where the exact answer is 2 and 3. With 10³⁵ they're refused as `:out_of_range`.
 
 ## Rules that must always hold
 1. The fine values in each period add up exactly to its total.
@@ -19,5 +19,6 @@
 - Negating the totals of a series with no indicator negates its values, so a refund is spread as the charge was.
 - If totals are so large that floats miss whole units, the period's largest value makes up the difference.
 - Only the last frozen value affects the shape of what follows. The earlier ones count only toward their periods' totals.
+- The unfinished period's readings change no firm value, unless they cause a fallback.
 - A zero or negative reading causes a fallback even if it's in frozen history or in the unfinished period.
 - If several totals are contradicted, the first is reported. Malformed input is reported before any of them.

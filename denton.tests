@@ -49,6 +49,11 @@ test "a huge additive reading in the unfinished period leaves the finished ones 
   expect series.firm_values() == [101, 105, 102, 108, 103]
 }
 
+test "a huge additive reading doesn't flatten the small ones in its own period" {
+  values = spread(periods_of([(3, 1 << 60)]), [1.0, 5.0, F64(1 << 60)], :additive).values
+  expect values[1] - values[0] == 4
+}
+
 // The quarterly series and yearly totals are those of Denton's 1971 paper.
 test "Denton's own example agrees with the model" {
   totals = [500, 400, 300, 400, 500]

@@ -32,7 +32,8 @@ pub fn proportional_path(spans: [Span], indicator: [F64]) -> FloatPath {
   // The indicator's scale doesn't affect the answer, so it's removed before it can overflow a sum.
   largest = indicator.max() else return even_path(spans, 0)
   (_, exponent) = largest.frexp()
-  weighted_path(spans, spans, indicator.map(value => value.ldexp(-exponent)))
+  weights = indicator.map(value => value.ldexp(-exponent))
+  weighted_path(spans, spans, List.filled(spans.size, 0.0), weights)
 }
 
 // Returns the path whose difference from the indicator changes least.
@@ -40,21 +41,32 @@ pub fn additive_path(spans: [Span], indicator: [F64]) -> FloatPath {
   proved require fit_in(spans, indicator.size)
   claim result.values.size == indicator.size
 
-  // The indicator's level doesn't affect the answer, so it's removed before it can swamp the
-  // totals.
-  level = indicator.last() else return even_path(spans, 0)
-  movements = indicator.map(value => value - level)
+  // Each span's movements are measured from its own smallest reading. Any larger level, or one for
+  // the whole indicator, could swamp both them and the span's total.
+  var movements = List.filled(indicator.size, 0.0), rises = List.filled(spans.size, 0.0)
+  var level_before = 0.0
+  for at, span in spans {
+    level = indicator[span.start..span.end].min_by(value => value.abs()) else never
+    end = if at + 1 < spans.size { span.end } else { indicator.size }
+    for step in span.start..end { movements[step] = indicator[step] - level }
+    if at > 0 { rises[at] = level - level_before }
+    level_before = level
+  }
+
   unexplained = spans.map(span => {
     Span { ..span, total: span.total - math.exact_sum(movements[span.start..span.end]) }
   })
 
-  // Movements that cancel each other, or the total, still leave their errors behind.
-  gross = spans.map(span => {
+  // Movements that cancel each other, or the total, still leave their errors behind. So do the
+  // rises on either side of a span, at each change within it.
+  gross = List.filled_by(spans.size, at => {
+    span = spans[at]
     moved = movements[span.start..span.end].sum(movement => movement.abs())
-    Span { ..span, total: span.total.abs() + moved }
+    risen = F64(span.end - span.start - 1) * rises[at..].first_items(2).sum(rise => rise.abs())
+    Span { ..span, total: span.total.abs() + moved + risen }
   })
 
-  var path = weighted_path(unexplained, gross, List.filled(indicator.size, 1.0))
+  var path = weighted_path(unexplained, gross, rises, List.filled(indicator.size, 1.0))
   for at, movement in movements {
     path.values[at] += movement
     path.errors[at] += 2.0 * F64.epsilon() * movement.abs()
@@ -68,17 +80,18 @@ pub fn even_path(spans: [Span], size: Size) -> FloatPath {
   proved require fit_in(spans, size)
   claim result.values.size == size
 
-  weighted_path(spans, spans, List.filled(size, 1.0))
+  weighted_path(spans, spans, List.filled(spans.size, 0.0), List.filled(size, 1.0))
 }
 
-// `gross` is the same spans, each with the size of all that its total was worked out from.
-fn weighted_path(spans: [Span], gross: [Span], take weights: List<F64>) -> FloatPath {
+// `gross` is the same spans, each with the size of all that its total was worked out from. A span's
+// rise is a jump in the ratio at its start that doesn't count as a change.
+fn weighted_path(spans: [Span], gross: [Span], rises: [F64], take weights: List<F64>) -> FloatPath {
   proved require fit_in(spans, weights.size) and fit_in(gross, weights.size)
-  proved require gross.size == spans.size
+  proved require gross.size == rises.size == spans.size
   claim result.values.size == weights.size
 
   span_weights = spans.map(span => math.exact_sum(weights[span.start..span.end]))
-  heights = tridiagonal.solve(hat_equations(spans, span_weights, weights))
+  heights = tridiagonal.solve(hat_equations(spans, span_weights, rises, weights))
   var path = List.filled(weights.size, 0.0), last_ratio = 0.0
   for at, span in spans {
     falling = if at > 0 { heights[at - 1] } else { 0.0 }
@@ -96,8 +109,8 @@ fn weighted_path(spans: [Span], gross: [Span], take weights: List<F64>) -> Float
 }
 
 // Returns an equation for each boundary between two spans, whose unknown is the height of its hat.
-fn hat_equations(spans: [Span], span_weights: [F64], weights: [F64]) -> List<Row> {
-  proved require fit_in(spans, weights.size) and span_weights.size == spans.size
+fn hat_equations(spans: [Span], span_weights: [F64], rises: [F64], weights: [F64]) -> List<Row> {
+  proved require fit_in(spans, weights.size) and span_weights.size == rises.size == spans.size
   claim result.size == max(spans.size - 1, 0)
 
   var rows = List<Row>()
@@ -109,7 +122,7 @@ fn hat_equations(spans: [Span], span_weights: [F64], weights: [F64]) -> List<Row
       edit row = rows[at - 1]
       row.diagonal += shares.sum(split => split.after * split.after)
       row.next = shares.sum(split => split.before * split.after)
-      row.target += mean_ratio
+      row.target += mean_ratio - rises[at]
     }
 
     if at + 1 < spans.size {
