@@ -136,3 +136,13 @@ test "only the last frozen value shapes what follows" (
   expect denton.spread(with_history, readings, adjustment, frozen, 3).values[earlier.size..]
     == denton.spread(without, readings[earlier.size..], adjustment, [Int(last)], 3).values
 }
+
+test "a constant indicator gives the series that none does, over very long periods" {
+  periods = [1, 0, 1].map(share => Period { length: 100_000, total: share * 100_000_000_000_000 })
+  level = denton.spread(periods).values
+  var ahead = 0
+  for at, value in denton.spread(periods, List.filled(level.size, 0.1)).values {
+    ahead += value - level[at]
+    expect ahead.abs() <= 1
+  }
+}
