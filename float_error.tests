@@ -21,6 +21,20 @@ fn expect_covered(found: FloatPath, exact: ExactPath, spans: [Span]) {
   }
 }
 
+fn expect_each_path_covered(constraints: [Constraint], indicator: [F64]) {
+  spans = constraints.map(each => Span { start: each.start, end: each.end, total: F64(each.total) })
+  size = indicator.size
+  ones = List.filled(size, 1.0)
+  zeros = List.filled(size, 0.0)
+  for (found, weights, offsets) in [
+    (smoothing.even_path(spans, size), ones, zeros),
+    (smoothing.additive_path(spans, indicator), ones, indicator),
+    (smoothing.proportional_path(spans, indicator), indicator, zeros),
+  ] {
+    expect_covered(found, model.exact_path(constraints, weights, offsets), spans)
+  }
+}
+
 test "the estimate covers the real error, with totals and readings of very mixed sizes" (
   seed: Int,
 ) {
@@ -34,19 +48,24 @@ test "the estimate covers the real error, with totals and readings of very mixed
     start = end
   }
 
-  spans = constraints.map(each => Span { start: each.start, end: each.end, total: F64(each.total) })
   size = start + rng.below(longest)
   powers = rng.between(1, 40)
   indicator = List.filled_by(size, _ => F64(rng.between(1, 1000) << rng.below(powers)))
-  ones = List.filled(size, 1.0)
-  zeros = List.filled(size, 0.0)
-  for (found, weights, offsets) in [
-    (smoothing.even_path(spans, size), ones, zeros),
-    (smoothing.additive_path(spans, indicator), ones, indicator),
-    (smoothing.proportional_path(spans, indicator), indicator, zeros),
-  ] {
-    expect_covered(found, model.exact_path(constraints, weights, offsets), spans)
-  }
+  expect_each_path_covered(constraints, indicator)
+}
+
+// Adding the same number again and again rounds the same way each time, so the errors don't cancel.
+// Readings that repeat do that, and so does a steady trend in the totals.
+test "the estimate covers the real error, over long periods whose readings repeat" {
+  pattern: List<F64> = each([1.0], [0.1], [0.3], [0.7, 1.1, 12.7])
+  totals = each([1000, 1, 1000], [-1000, 0, 1000])
+  length = each(2208, 35_040)
+  constraints = List.filled_by(totals.size, at => {
+    Constraint { start: at * length, end: (at + 1) * length, total: totals[at] }
+  })
+
+  indicator = List.filled_by(totals.size * length, step => pattern[step % pattern.size])
+  expect_each_path_covered(constraints, indicator)
 }
 
 // Returns the estimate for the last step, when a huge total is followed by totals of 100.
