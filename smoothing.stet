@@ -10,6 +10,7 @@
 
 import math
 import ./float_error
+import ./running_sum { RunningSum }
 import ./tridiagonal { Row }
 
 // The steps in start..end, whose values have to add up to total. A list of spans begins at step 0
@@ -97,7 +98,8 @@ fn weighted_path(spans: [Span], gross: [Span], rises: [F64], take weights: List<
     falling = if at > 0 { heights[at - 1] } else { 0.0 }
     rising = if at < heights.size { heights[at] } else { 0.0 }
     own_weights = weights[span.start..span.end]
-    changes = splits(own_weights).map(split => rising * split.before + falling * split.after)
+    changes = splits(own_weights, span_weights[at])
+      .map(split => rising * split.before + falling * split.after)
     for step, ratio in ratios(own_weights, span_weights[at], changes, span.total) {
       path[span.start + step] = own_weights[step] * ratio
       last_ratio = ratio
@@ -117,17 +119,17 @@ fn hat_equations(spans: [Span], span_weights: [F64], rises: [F64], weights: [F64
   for at, span in spans {
     own_weights = weights[span.start..span.end]
     mean_ratio = span.total / span_weights[at]
-    shares = splits(own_weights)
+    shares = splits(own_weights, span_weights[at])
     if at > 0 {
       edit row = rows[at - 1]
-      row.diagonal += shares.sum(split => split.after * split.after)
-      row.next = shares.sum(split => split.before * split.after)
+      row.diagonal += math.sum_of(shares, split => split.after * split.after)
+      row.next = math.sum_of(shares, split => split.before * split.after)
       row.target += mean_ratio - rises[at]
     }
 
     if at + 1 < spans.size {
       // The 1 is the hat's peak, at the change from this span to the next.
-      diagonal = 1.0 + shares.sum(split => split.before * split.before)
+      diagonal = 1.0 + math.sum_of(shares, split => split.before * split.before)
       rows.push(Row { diagonal, next: 0.0, target: -mean_ratio })
     }
   }
@@ -141,20 +143,19 @@ data Split { before: F64, after: F64 }
 
 // Returns a Split for each pair of neighboring steps in a span. Each side is added up separately,
 // since `1 - before` would lose a tiny share.
-fn splits(weights: [F64]) -> List<Split> {
+fn splits(weights: [F64], span_weight: F64) -> List<Split> {
   require not weights.is_empty()
 
-  whole = weights.sum()
   var shares = List.filled(weights.size - 1, Split { before: 0.0, after: 0.0 })
-  var before = 0.0, after = 0.0
+  var before = RunningSum(), after = RunningSum()
   for at in 0..shares.size {
-    before += weights[at]
-    shares[at].before = before / whole
+    before.add(weights[at])
+    shares[at].before = before.value() / span_weight
   }
 
   for at in reverse 0..shares.size {
-    after += weights[at + 1]
-    shares[at].after = after / whole
+    after.add(weights[at + 1])
+    shares[at].after = after.value() / span_weight
   }
 
   shares
@@ -167,8 +168,16 @@ fn ratios(weights: [F64], span_weight: F64, changes: [F64], total: F64) -> List<
   // This works outward from the heaviest step, where an error in the ratio would cost the most.
   heaviest = weights.find_max_by(weight => weight) else never
   var offsets = List.filled(weights.size, 0.0)
-  for at in heaviest..changes.size { offsets[at + 1] = offsets[at] + changes[at] }
-  for at in reverse 0..heaviest { offsets[at] = offsets[at + 1] - changes[at] }
+  var later = RunningSum(), earlier = RunningSum()
+  for at in heaviest..changes.size {
+    later.add(changes[at])
+    offsets[at + 1] = later.value()
+  }
+
+  for at in reverse 0..heaviest {
+    earlier.add(changes[at])
+    offsets[at] = -earlier.value()
+  }
 
   base = (total - math.exact_dot(weights, offsets)) / span_weight
   offsets.map(offset => base + offset)
