@@ -124,6 +124,13 @@ test "the series carries on from the last frozen value's ratio to the indicator"
   expect series.values == [9, 20, 30, 50]
 }
 
+test "an extreme reading in older history doesn't get the series refused" {
+  indicator = [each(2.3e-308, 1e308), 5e-9, 5e-9, 10e-9, 15e-9]
+  series =
+    spread(periods_of([(2, 10_000_000_005), (3, 30)]), indicator, frozen: [10_000_000_000, 5])
+  expect series.values[1..] == [5, 5, 10, 15]
+}
+
 test "the indicator has to be positive in frozen history too" {
   series = spread(periods_of([(1, 5), (2, 80)]), [0.0, 3.0, 5.0], frozen: [5])
   expect series.method == :additive_fallback(0)
