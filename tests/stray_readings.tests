@@ -40,3 +40,36 @@ test "the readings in the unfinished period change no firm value" (seed: Int) {
   expect denton.spread(periods, readings + later, adjustment, [], later.size).firm_values()
     == denton.spread(periods, readings, adjustment).values
 }
+
+data OldStep { reading: F64, published: i32 }
+
+test "the readings before the last frozen one change nothing that follows" (
+  history: List<OldStep>,
+  seed: Int,
+) {
+  adjustment = each(Adjustment.all)
+
+  // The others are refused, or cause a fallback.
+  older = history.filter(step => {
+    step.reading.is_finite() and (adjustment is :additive or step.reading > 0.0)
+  })
+
+  var rng = random.new(seed)
+  last = rng.between(-100, 100)
+  periods = [Period { length: 1, total: last }] + List.filled_by(rng.below(3), _ => {
+    Period { length: rng.between(1, 31), total: rng.between(-1000, 1000) }
+  })
+
+  size = periods.sum(period => period.length) + 3
+  readings = List.filled_by(size, _ => F64(rng.between(1, 99)))
+  with_history = denton.spread(
+    older.map(step => Period { length: 1, total: step.published }) + periods,
+    older.map(step => step.reading) + readings,
+    adjustment,
+    older.map(step => Int(step.published)) + [last],
+    3,
+  )
+
+  expect with_history.values[older.size..]
+    == denton.spread(periods, readings, adjustment, [last], 3).values
+}
