@@ -18,7 +18,7 @@
 - Rounding follows the running sum within each period, and in the unfinished one, so spare units come at even intervals. On an exact tie, the unit goes to the later step, and so does a negative unit. A running sum that floats can't tell from a tie counts as one.
 - Negating the totals of a series with no indicator negates its values, so a refund is spread as the charge was.
 - If totals are so large that floats miss whole units, the period's largest value makes up the difference.
-- Only the last frozen value affects the shape of what follows. The earlier ones count only toward their periods' totals.
+- Only the last frozen value, with its reading, affects the shape of what follows. The earlier values count only toward their periods' totals.
 - The unfinished period's readings change no firm value, unless they cause a fallback.
 - A zero or negative reading causes a fallback even if it's in frozen history or in the unfinished period.
 - If several totals are contradicted, the first is reported. Malformed input is reported before any of them.

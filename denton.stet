@@ -244,15 +244,17 @@ fn check_frozen(frozen: [Int], periods: [Period]) fails Refusal {
   }
 }
 
-// Returns the sums that the path has to meet. Each frozen value is a span of its own, and a period
-// that's partly frozen is left with the rest of its steps and of its total.
+// Returns the sums that the path has to meet. The last frozen value is a span of its own, and
+// nothing before it matters. A period that's partly frozen is left with the rest of its steps and
+// of its total.
 fn spans_of(periods: [Period], frozen: [Int]) -> List<Span> {
   proved require none_empty(periods) and steps_in(periods) <= Size.max_items()
   claim smoothing.fit_in(result, max(frozen.size, steps_in(periods)))
 
-  var spans = List.filled_by(frozen.size, step => {
-    Span { start: step, end: step + 1, total: F64(frozen[step]) }
-  })
+  var spans = List<Span>()
+  if frozen.last() is some(value) {
+    spans.push(Span { start: frozen.size - 1, end: frozen.size, total: F64(value) })
+  }
 
   var start = 0
   for at, period in periods {

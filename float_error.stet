@@ -13,6 +13,8 @@ pub fn estimate(spans: [Span], span_weights: [F64], take weights: List<F64>) -> 
   proved require smoothing.fit_in(spans, weights.size) and span_weights.size == spans.size
   claim result.size == weights.size
 
+  for edit weight in weights[..spans.first()?.start else weights.size] { weight = 0.0 }
+
   pulls = pulls_on(spans, span_weights)
   for at, span in spans {
     whole = span_weights[at]

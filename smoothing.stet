@@ -13,8 +13,9 @@ import ./float_error
 import ./running_sum { RunningSum }
 import ./tridiagonal { Row }
 
-// The steps in start..end, whose values have to add up to total. A list of spans begins at step 0
-// and has no gaps. It may stop short of the last step, and the ratio stays as it was from there on.
+// The steps in start..end, whose values have to add up to total. A list of spans has no gaps. The
+// path is 0 before the first, whatever the indicator is there. The list may stop short of the last
+// step, and the ratio stays as it was from there on.
 pub data Span { start: Size, end: Size, total: F64 } where start < end
 
 // The unrounded values, and an estimate of how far floats may have put each from the exact one.
@@ -31,7 +32,8 @@ pub fn proportional_path(spans: [Span], indicator: [F64]) -> FloatPath {
   claim result.values.size == indicator.size
 
   // The indicator's scale doesn't affect the answer, so it's removed before it can overflow a sum.
-  largest = indicator.max() else return even_path(spans, 0)
+  first = spans.first() else return even_path(spans, indicator.size)
+  largest = indicator[first.start..].max() else never
   (_, exponent) = largest.frexp()
   weights = indicator.map(value => value.ldexp(-exponent))
   weighted_path(spans, spans, List.filled(spans.size, 0.0), weights)
