@@ -1,10 +1,11 @@
 # Notes
 
 ## Open questions about the spec
-- **May a fine value be negative?** The spec doesn't say, and accounts can be negative, so here it may. As in any Denton benchmarking, the path can dip below zero where a very small total sits beside a large one, even if every input is positive.
+- **Should the last frozen value be taken as exact, though it was rounded?** Here it is, and the series carries on from its ratio to the indicator. That goes badly when it's only a few units. Take weekly totals of 500, with readings of 1 on weekdays and 0.001 at weekends. With nothing frozen, each week is 100 100 100 100 100 0 0. Once the first week is frozen, the second is all zeros while it's provisional, and 45 82 109 127 137 0 0 when its total arrives. The alternative is to carry on from an unrounded value, which the caller would keep with her published ones, or which would be estimated from them. Either would change the figures that follow any frozen history.
+- **May a fine value be negative?** The spec doesn't say, and accounts can be negative, so here it may. As in any Denton benchmarking, the path can dip below zero where a very small total sits beside a large one, even if every input is positive. So it can beside a period whose readings are tiny for its total: totals of 300 and 30 over 3 steps each, with readings of 10 and then 0.1, give -89 52 337 8 10 12. The alternative is an option that keeps values at zero or above.
 - **When do frozen values contradict a total?** Here, when its whole period is frozen and adds up to something else. A period that's partly frozen can always be met, since values may be negative: if 120 of a total of 100 is frozen, the steps that are left share -20.
 - **Can a provisional value be frozen?** Here it can. Whatever is passed as published history is kept and marked frozen, even in the unfinished period.
-- **Should an indicator that's too wide for floats be refused?** Here it isn't, and the totals are still met, but the shape can be lost. Totals of 7, 5 and 7 over 1, 2 and 1 steps, with readings of 1, 10¹⁷, 10¹⁷ and 1, give -20 and 25 in the middle, where the exact answer is 2 and 3. With 10³⁵ they're refused as `:out_of_range`.
+- **Should an indicator that's too wide for floats be refused?** Here it isn't, and the totals are still met, but the shape can be lost. Totals of 7, 5 and 7 over 1, 2 and 1 steps, with readings of 1, 10¹⁷, 10¹⁷ and 1, give -20 and 25 in the middle, where the exact answer is 2 and 3. With 10³⁵ they're refused as `:out_of_range`. The exact answer is just as fragile, since changing the first reading in its 16th decimal place makes it -23 and 28.
 
 ## Rules that must always hold
 1. The fine values in each period add up exactly to its total.
