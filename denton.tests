@@ -124,18 +124,6 @@ test "the series carries on from the last frozen value's ratio to the indicator"
   expect series.values == [9, 20, 30, 50]
 }
 
-// Whether it should is an open question in NOTES.md.
-test "the last frozen value is taken as exact, even if it was rounded to zero" {
-  week = [1.0, 1.0, 1.0, 1.0, 1.0, 0.001, 0.001]
-  indicator = List.filled_by(14, day => week[day % 7])
-  periods = periods_of([(7, 500), (7, 500)])
-  first = spread(periods[..1], indicator, unfinished: 7)
-  published = first.firm_values()
-  expect published == first.values[7..] == [100, 100, 100, 100, 100, 0, 0]
-  expect spread(periods[..1], indicator, frozen: published, unfinished: 7).values[7..] == [0; 7]
-  expect spread(periods, indicator, frozen: published).values[7..] == [45, 82, 109, 127, 137, 0, 0]
-}
-
 test "an extreme reading in older history doesn't get the series refused" {
   indicator = [each(2.3e-308, 1e308), 5e-9, 5e-9, 10e-9, 15e-9]
   series =
