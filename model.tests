@@ -3,8 +3,20 @@
 
 import big { Integer }
 
-// The values in start..end have to add up to total.
-pub data Constraint { start: Int, end: Int, total: Int }
+// The values in start..end have to add up to total + fraction.
+pub data Constraint { start: Int, end: Int, total: Int, fraction: Fraction = no_fraction }
+
+pub data Fraction { numerator: Integer, denominator: Integer }
+
+const no_fraction = Fraction { numerator: Integer.from_int(0), denominator: Integer.from_int(1) }
+
+// Returns an equation for the whole total, given the one that leaves out its fraction. The last
+// number in each is the right-hand side.
+fn Fraction.added_to(self, equation: [Integer]) -> List<Integer> {
+  var scaled = equation.map(number => number.mul(@denominator))
+  scaled[scaled.size - 1] = scaled[scaled.size - 1].add(@numerator)
+  scaled
+}
 
 // Each value is offset + weight * r. This minimizes the sum of (r[t] - r[t - 1])², by solving the
 // Lagrange conditions, which have an unknown for each step and for each constraint. The weights and
@@ -28,6 +40,7 @@ pub fn best_path(constraints: [Constraint], weights: [F64], offsets: [F64]) -> L
     }
 
     matrix[steps + at][size] = target
+    matrix[steps + at] = constraint.fraction.added_to(matrix[steps + at])
   }
 
   eliminate(edit matrix)
@@ -77,9 +90,11 @@ pub fn exact_path(constraints: [Constraint], weights: [F64], offsets: [F64]) -> 
   shapes = curves.map(curve => List.filled_by(curve.size, t => curve[t].mul(whole_weights[t])))
 
   var matrix = constraints.map(constraint => {
-    Constraint { start, end, total } = constraint
+    Constraint { start, end, total, fraction } = constraint
     target = Integer.from_int(total).shl(doublings).sub(sum_of(whole_offsets[start..end]))
-    shapes.map(shape => sum_of(shape[start..end])) + [target]
+    Fraction { ..fraction, numerator: fraction.numerator.shl(doublings) }.added_to(
+      shapes.map(shape => sum_of(shape[start..end])) + [target]
+    )
   })
 
   // The bends have to cancel out, since the end is as free as the start.
@@ -95,6 +110,27 @@ pub fn exact_path(constraints: [Constraint], weights: [F64], offsets: [F64]) -> 
   })
 
   ExactPath { numerators, denominator: determinant.abs().shl(doublings) }
+}
+
+// Returns how far `value` is below what a step would get, if r were the same there and all through
+// a constraint, and met its total.
+pub fn steady_gap(
+  guide: Constraint,
+  step: Int,
+  value: Int,
+  weights: [F64],
+  offsets: [F64],
+) -> Fraction {
+  (whole_weights, _) = doubled_until_whole(weights)
+  (whole_offsets, doublings) = doubled_until_whole(offsets)
+  weight = sum_of(whole_weights[guide.start..guide.end])
+  rest =
+    Integer.from_int(guide.total).shl(doublings).sub(sum_of(whole_offsets[guide.start..guide.end]))
+  lead = whole_offsets[step].sub(Integer.from_int(value).shl(doublings))
+  Fraction {
+    numerator: rest.mul(whole_weights[step]).add(lead.mul(weight)),
+    denominator: weight.shl(doublings),
+  }
 }
 
 // Returns the curve that starts level at 0, and bends by the weight at each of a constraint's
@@ -169,4 +205,11 @@ test "the model takes fractions" {
   constraints = [Constraint { start: 0, end: 2, total: 7 }]
   expect exact_path(constraints, [0.25, 1.5], [0.0; 2]).floats() == [1.0, 6.0]
   expect exact_path(constraints, [1.0; 2], [-0.25, 1.5]).floats() == [2.625, 4.375]
+}
+
+test "the model takes a total that isn't whole" {
+  half = Fraction { numerator: Integer.from_int(1), denominator: Integer.from_int(2) }
+  constraints = [Constraint { start: 0, end: 2, total: 7, fraction: half }]
+  expect best_path(constraints, [1.0, 2.0], [3.0, 0.0]) == [4.5, 3.0]
+  expect exact_path(constraints, [1.0; 2], [-0.25, 1.5]).floats() == [2.875, 4.625]
 }

@@ -2,6 +2,8 @@
 // that's less than 1 away.
 
 import denton { Adjustment, Period }
+import random
+import ./reference
 
 // Returns what follows the frozen values.
 fn after(
@@ -61,4 +63,76 @@ test "a period whose total is 0 is followed by zeros, whatever came before it" {
 
 test "with no period, the series carries on from the published value" {
   expect after([0], [], 3, [0.001, 1.0, 1.0]) == [0, 0]
+}
+
+// Publishes up to the end of each period in turn.
+fn expect_unchanged(periods: [Period], unfinished: Int, indicator: [F64]?, adjustment: Adjustment) {
+  values = denton.spread(periods, indicator, adjustment, [], unfinished).values
+  for period in reference.totals_of(periods) {
+    expect after(values[..period.end], periods, unfinished, indicator, adjustment)
+      == values[period.end..]
+  }
+}
+
+// Returns periods, and whole readings that add up to `unit` for each `share` of each one's total.
+// The readings go on for a few more steps.
+fn in_proportion(edit rng: random.Rng, share: Int, unit: Int) -> (List<Period>, List<Int>) {
+  var periods = List<Period>(), readings = List<Int>()
+  for _ in 0..rng.between(1, 5) {
+    length = rng.between(1, 31)
+    var own = List.filled_by(length, _ => if rng.chance(0.3) { 1 } else { rng.between(1, unit) })
+    own[rng.below(own.size)] += (-own.sum()).floor_mod(unit)
+    periods.push(Period { length: own.size, total: own.sum() / unit * share })
+    readings.append(own)
+  }
+
+  (periods, readings + List.filled_by(rng.below(20), _ => rng.between(1, unit)))
+}
+
+test "publishing changes no later figure, where the totals keep one ratio to the indicator" (
+  seed: Int,
+) {
+  unit = each(2, 6, 10, 1000)
+  var rng = random.new(seed)
+  share = rng.between(-9, 9) * Int(10).pow(rng.below(7)) + rng.below(2)
+  (periods, readings) = in_proportion(edit rng, share, unit)
+  unfinished = readings.size - periods.sum(period => period.length)
+  for scale in [1.0, 10.0, 1000.0] {
+    indicator = readings.map(reading => F64(reading) / scale)
+    expect_unchanged(periods, unfinished, indicator, :proportional)
+  }
+}
+
+test "publishing changes no later figure, where the totals keep one difference or one level" (
+  seed: Int,
+) {
+  var rng = random.new(seed)
+  unit = rng.between(1, 12)
+  share = rng.between(-100, 100)
+  level = List.filled_by(rng.between(1, 5), _ => {
+    units = rng.between(1, 4)
+    Period { length: units * unit, total: units * share }
+  })
+
+  unfinished = rng.below(20)
+  expect_unchanged(level, unfinished, none, :proportional)
+
+  moves = List.filled_by(level.sum(period => period.length) + unfinished, _ => rng.between(-99, 99))
+  periods = reference.totals_of(level).map(period => {
+    Period {
+      length: period.end - period.start,
+      total: period.total + moves[period.start..period.end].sum(),
+    }
+  })
+
+  // Every reading is negative, so proportional adjustment falls back.
+  base = each(-100.0, -1e15)
+  expect_unchanged(periods, unfinished, moves.map(move => base + F64(move)), each(Adjustment.all))
+}
+
+test "publishing changes no later figure, however tiny the weekend's readings are" (total: i32) {
+  weekend = each(0.02, 1e-20, 2.3e-308, 5e-324)
+  weekday = each(1.0, 1000.0, 1e308)
+  readings = List.filled_by(21, day => if day % 7 < 5 { weekday } else { weekend })
+  expect_unchanged([Period { length: 7, total }; 2], 7, readings, :proportional)
 }

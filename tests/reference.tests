@@ -13,21 +13,60 @@ pub fn totals_of(periods: [Period]) -> List<Constraint> {
   totals
 }
 
-// For no indicator, pass readings of zero.
+// Returns the frozen values, and then the path. For no indicator, pass readings of zero.
 pub fn exact_path(
   periods: [Period],
   readings: [F64],
   adjustment: Adjustment,
   frozen: [Int],
 ) -> ExactPath {
-  var constraints = totals_of(periods).filter(total => total.end > frozen.size)
+  (weights, offsets) = weights_and_offsets(readings, adjustment)
+  var path = model.exact_path(constraints_of(periods, frozen, weights, offsets), weights, offsets)
+  for at, value in frozen { path.numerators[at] = path.denominator.mul_int(value) }
+  path
+}
+
+// The same, by the textbook's equations. The readings have to be whole numbers.
+pub fn best_path(
+  periods: [Period],
+  readings: [F64],
+  adjustment: Adjustment,
+  frozen: [Int],
+) -> List<F64> {
+  (weights, offsets) = weights_and_offsets(readings, adjustment)
+  path = model.best_path(constraints_of(periods, frozen, weights, offsets), weights, offsets)
+  frozen.map(value => F64(value)) + path[frozen.size..]
+}
+
+fn weights_and_offsets(readings: [F64], adjustment: Adjustment) -> (List<F64>, List<F64>) {
+  if adjustment is :proportional and readings.all(reading => reading > 0.0) {
+    (copy readings, readings.map(_ => 0.0))
+  } else {
+    (readings.map(_ => 1.0), copy readings)
+  }
+}
+
+fn constraints_of(
+  periods: [Period],
+  frozen: [Int],
+  weights: [F64],
+  offsets: [F64],
+) -> List<Constraint> {
+  totals = totals_of(periods)
+  var constraints = totals.filter(total => total.end > frozen.size)
   for at, value in frozen {
     constraints.push(Constraint { start: at, end: at + 1, total: value })
   }
 
-  if adjustment is :proportional and readings.all(reading => reading > 0.0) {
-    model.exact_path(constraints, readings, readings.map(_ => 0.0))
-  } else {
-    model.exact_path(constraints, readings.map(_ => 1.0), readings)
+  last = frozen.size - 1
+  guide = totals.last_where(total => total.start <= last) else return constraints
+  gap = model.steady_gap(guide, last, frozen[last], weights, offsets)
+  if gap.numerator.divide_to_float(gap.denominator) is some(size) and size.abs() < 1.0 {
+    // The step's period moves with it, so that its other steps share the same rest.
+    for edit constraint in constraints {
+      if constraint.start <= last < constraint.end { constraint.fraction = gap }
+    }
   }
+
+  constraints
 }

@@ -43,7 +43,7 @@ test "the readings in the unfinished period change no firm value" (seed: Int) {
 
 data OldStep { reading: F64, published: i32 }
 
-test "the readings before the last frozen one change nothing that follows" (
+test "the readings before the guide period change nothing that follows" (
   history: List<OldStep>,
   seed: Int,
 ) {

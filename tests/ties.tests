@@ -60,6 +60,34 @@ test "small series are rounded just as the exact model rounds them" (seed: Int) 
   }
 }
 
+// These values are often less than 1 from their steady values, and often exactly 1.
+test "what follows published values, or ones near them, is just what the exact model gives" (
+  seed: Int,
+) {
+  adjustment = each(Adjustment.all)
+  var rng = random.new(seed)
+  periods = List.filled_by(rng.between(1, 3), _ => {
+    Period { length: rng.between(1, 5), total: rng.between(-12, 12) }
+  })
+
+  unfinished = rng.below(5)
+  size = periods.sum(period => period.length) + unfinished
+  lowest = rng.between(0, 1)
+  highest = rng.between(1, 3)
+  readings = List.filled_by(size, _ => F64(rng.between(lowest, highest)))
+  values = denton.spread(periods, readings, adjustment, [], unfinished).values
+  for last in 0..size {
+    // A unit that's moved within a period contradicts no total.
+    starts_period =
+      reference.totals_of(periods).any(total => total.start == last or total.end == last)
+    moved = if last == 0 or starts_period { 0 } else { rng.between(-1, 1) }
+    var frozen = copy values[..last + 1]
+    frozen[max(last - 1, 0)] -= moved
+    frozen[last] += moved
+    expect_exact(periods, readings, adjustment, frozen)
+  }
+}
+
 // A series that reads the same backward has a tie at its center, if the total there is odd.
 test "a tie is seen in a month or a quarter that follows an indicator" (seed: Int) {
   var rng = random.new(seed)

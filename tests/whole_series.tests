@@ -2,7 +2,6 @@
 
 import denton { Adjustment, Period }
 import random
-import ../model { Constraint }
 import ./reference
 
 // A drawn step has an indicator reading, and a value that's used if it's frozen. It may also close
@@ -15,25 +14,23 @@ type Steps = List<Step> where it.size <= 12
 
 type Indicator = absent | positive | with_negatives
 
-// Returns the periods, and what each asks of the values. One that's wholly frozen is given the
-// total that its frozen values have, and so asks nothing more.
-fn periods_of(steps: [Step], frozen: [Int]) -> (List<Period>, List<Constraint>) {
-  var periods = List<Period>(), constraints = List<Constraint>(), start = 0
+// A period that's wholly frozen is given the total that its frozen values have.
+fn periods_of(steps: [Step], frozen: [Int]) -> List<Period> {
+  var periods = List<Period>(), start = 0
   for at, step in steps {
     drawn_total = step.closes else continue
     end = at + 1
     total = if end <= frozen.size { frozen[start..end].sum() } else { Int(drawn_total) }
     periods.push(Period { length: end - start, total })
-    if end > frozen.size { constraints.push(Constraint { start, end, total }) }
     start = end
   }
 
-  (periods, constraints)
+  periods
 }
 
 test "the series is the model's path, rounded" (steps: Steps, frozen_steps: u8) {
   frozen = steps[..Int(frozen_steps) % (steps.size + 1)].map(step => Int(step.published))
-  (periods, totals) = periods_of(steps, frozen)
+  periods = periods_of(steps, frozen)
   if periods.is_empty() and frozen.is_empty() { return }
   unfinished = steps.size - periods.sum(period => period.length)
   kind = each(Indicator.all)
@@ -46,17 +43,7 @@ test "the series is the model's path, rounded" (steps: Steps, frozen_steps: u8) 
 
   indicator = if kind is :absent { none } else { some(readings[..]) }
   series = denton.spread(periods, indicator, adjustment, frozen, unfinished)
-
-  constraints = totals + List.filled_by(frozen.size, at => {
-    Constraint { start: at, end: at + 1, total: frozen[at] }
-  })
-
-  expected = if adjustment is :proportional and readings.all(reading => reading > 0.0) {
-    model.best_path(constraints, readings, steps.map(_ => 0.0))
-  } else {
-    model.best_path(constraints, steps.map(_ => 1.0), readings)
-  }
-
+  expected = reference.best_path(periods, readings, adjustment, frozen)
   expect_rounded(series.values, expected)
 }
 
@@ -121,7 +108,7 @@ test "a refund is spread as the charge was" (bills: List<Bill>) {
     == denton.spread(charges, unfinished: unfinished).values.map(value => -value)
 }
 
-test "only the last frozen value shapes what follows" (
+test "the values before the guide period shape nothing that follows" (
   earlier: List<i32>,
   last: i16,
   bills: List<Bill>,
@@ -131,10 +118,30 @@ test "only the last frozen value shapes what follows" (
   readings = List.filled_by(steps, step => F64(1 + step % 7))
   adjustment = each(Adjustment.all)
   frozen = earlier.map(value => Int(value) << 20) + [Int(last)]
-  with_history = [Period { length: frozen.size, total: frozen.sum() }] + later
   without = [Period { length: 1, total: last }] + later
+  with_history = if earlier.is_empty() {
+    without
+  } else {
+    [Period { length: earlier.size, total: frozen.sum() - last }] + without
+  }
+
   expect denton.spread(with_history, readings, adjustment, frozen, 3).values[earlier.size..]
     == denton.spread(without, readings[earlier.size..], adjustment, [Int(last)], 3).values
+}
+
+test "the guide period's earlier values count only toward its total" (
+  earlier: List<i8>,
+  last: i8,
+  bills: List<Bill>,
+) {
+  frozen = earlier.map(value => Int(value)) + [Int(last)]
+  bunched =
+    List.filled_by(earlier.size, at => if at == 0 { frozen.sum() - last } else { 0 }) + [Int(last)]
+  periods = [Period { length: frozen.size, total: frozen.sum() }] + periods_from(bills)
+  readings = List.filled_by(periods.sum(period => period.length) + 3, step => F64(1 + step % 7))
+  adjustment = each(Adjustment.all)
+  expect denton.spread(periods, readings, adjustment, frozen, 3).values[frozen.size..]
+    == denton.spread(periods, readings, adjustment, bunched, 3).values[frozen.size..]
 }
 
 test "a constant indicator gives the series that none does, over very long periods" {
