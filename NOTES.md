@@ -1,7 +1,7 @@
 # Notes
 
 ## Open questions about the spec
-- **Should the last frozen value be taken as exact, though it was rounded?** Here it is, and the series carries on from its ratio to the indicator. That goes badly when it's only a few units. Take weekly totals of 500, with readings of 1 on weekdays and 0.001 at weekends. With nothing frozen, each week is 100 100 100 100 100 0 0. Once the first week is frozen, the second is all zeros while it's provisional, and 45 82 109 127 137 0 0 when its total arrives. The alternative is to carry on from an unrounded value, which the caller would keep with her published ones, or which would be estimated from them. Either would change the figures that follow any frozen history.
+- **Should a steady value be used when the guide period's readings are all tiny for its total?** Here it is, as the rule says. A total of 1 over four readings of 10⁻³⁰⁰, published as 0 0 1 0 and followed by a reading of 1, is refused as `:out_of_range`, just as it is with nothing frozen. I took that not to be an ordinary series. The alternative is to carry on from the published 0, which would hide the huge ratio behind zeros.
 - **May a fine value be negative?** The spec doesn't say, and accounts can be negative, so here it may. As in any Denton benchmarking, the path can dip below zero where a very small total sits beside a large one, even if every input is positive. So it can beside a period whose readings are tiny for its total: totals of 300 and 30 over 3 steps each, with readings of 10 and then 0.1, give -89 52 337 8 10 12. The alternative is an option that keeps values at zero or above.
 - **When do frozen values contradict a total?** Here, when its whole period is frozen and adds up to something else. A period that's partly frozen can always be met, since values may be negative: if 120 of a total of 100 is frozen, the steps that are left share -20.
 - **Can a provisional value be frozen?** Here it can. Whatever is passed as published history is kept and marked frozen, even in the unfinished period.
@@ -14,12 +14,18 @@
 4. Proportional adjustment is used only if my indicator is positive throughout, and I'm told when it wasn't used.
 5. A value that's neither published nor backed by a total is marked provisional.
 6. Apart from rounding, no other series that meets my totals follows my indicator's movements better.
+7. Where all my totals keep one ratio to the indicator, publishing up to the end of a period changes none of the later figures. With additive adjustment or a fallback, that's one difference.
+8. The series never carries on from a number that's 1 or more from my last published value.
+
+Floats limit the last three, as README.md says under Accuracy.
 
 ## Other rules
 - Rounding follows the running sum within each period, and in the unfinished one, so spare units come at even intervals. On an exact tie, the unit goes to the later step, and so does a negative unit. A running sum that floats can't tell from a tie counts as one.
 - Negating the totals of a series with no indicator negates its values, so a refund is spread as the charge was.
 - If totals are so large that floats miss whole units, the period's largest value makes up the difference.
-- Only the last frozen value, with its reading, affects the shape of what follows. The earlier values count only toward their periods' totals.
+- Of frozen history, only the last value, its reading, and its guide period's total and readings affect the shape of what follows. The earlier values count only toward their periods' totals.
+- An extreme reading in frozen history doesn't get an ordinary series refused.
+- A gap from the steady value that's 1 in decimals counts as 1, though the readings were rounded as they became floats. With additive adjustment, at most 1/16 is allowed for that.
 - The unfinished period's readings change no firm value, unless they cause a fallback.
 - A zero or negative reading causes a fallback even if it's in frozen history or in the unfinished period.
 - If several totals are contradicted, the first is reported. Malformed input is reported before any of them.

@@ -41,7 +41,7 @@ Time is counted in steps, such as days or months, from 0 at the start of the fir
 
 ## What comes back
 - `values` has an Int for each step. **Values can be negative,** even if every input is positive, where a very small total sits beside a large one, or beside a period whose readings are tiny for its total. So don't replace an indicator's zeros with tiny numbers to avoid a fallback.
-- `statuses` says whether each is `:frozen`, `:benchmarked` or `:provisional`. Later totals can reshape benchmarked values, so once you've published `firm_values()`, which leaves out the provisional ones, pass them as `frozen`. **The series carries on from the last frozen value as if it were exact.** If that was rounded to 0, what follows starts from 0, so choose a unit in which it's well above 1.
+- `statuses` says whether each is `:frozen`, `:benchmarked` or `:provisional`. Later totals can reshape benchmarked values, so once you've published `firm_values()`, which leaves out the provisional ones, pass them as `frozen`.
 - `method` is `:no_indicator`, `:proportional`, `:additive` or `:additive_fallback(step)`. The last means that the indicator is zero or negative at that step, so additive adjustment was used for the whole series. **Additive adjustment takes the indicator to be in the totals' units,** so scale one that may fall back.
 
 Or it fails with a `Refusal`, which prints as a sentence:
@@ -57,15 +57,34 @@ Or it fails with a `Refusal`, which prints as a sentence:
 
 Time and memory are linear. Ten million steps in 30-step periods take about half a second. Nothing limits the number of steps but memory, so check lengths that come from strangers.
 
+## Carrying on from frozen values
+The last frozen value was rounded, so the package guesses what it was before, by one rule for every method:
+1. Its *guide period* is the period that it's in, or the last period if it's in the unfinished one.
+2. Its *steady value* is what it would get, unrounded, from spreading the guide period's whole total at one ratio to the indicator. With additive adjustment or a fallback that's at one difference from the indicator, and with no indicator it's an even share.
+3. If the steady value is less than 1 from the published value, the series carries on from the steady value, in benchmarked and provisional steps alike.
+4. Otherwise, or if there's no period, it carries on from the published value. A gap that floats can't tell from exactly 1 counts as 1.
+
+Take weekly totals of 500, with readings of 1 on weekdays and 0.001 at weekends. Once 100 100 100 100 100 0 0 is published, the series carries on from Sunday's steady value of about 0.1, and the next week is the same again. In general, where all the totals keep one ratio to the indicator (or one difference, with additive adjustment), publishing up to the end of a period changes no later figure, apart from float error (see Accuracy).
+
+The frozen values come back unchanged. Totals and contradictions go by them, so a partly frozen period leaves exactly the rest of its total to its other steps. Rounding starts afresh after them.
+
+The rule has limits:
+- **With no period, a rounded 0 still misleads.** A frozen 0 with readings of 0.001 1 1 is followed by 0 0.
+- **Freezing all but a period's tiny steps leaves them a rounded remainder, which the path then follows.** Freeze only the five weekdays above, and the weekend has to add up to 0, so the next weekdays are -20 each while provisional. Publish such periods whole.
+- **The steady value is a guess.** It ignores any trend within the guide period, so where the totals don't keep one ratio, publishing can still change later figures.
+- **A guide period whose readings are all tiny for its total has a huge ratio,** which is carried on even from a published 0. As with nothing frozen, that can give huge values or `:out_of_range`.
+
 ## Accuracy
 The totals are exact at any size. The path is found in floats, so its error is about 1 part in 10¹³ of the values' sum, or of the sum of an additive indicator's movements if that's larger.
 - **Ties.** A running sum that's within its estimated float error of a half, and at most 1/16 from it, is rounded as a tie, so its unit goes to the later step. A level period comes out just as exact fractions would give it, while its total times its length is under 10¹⁴. The estimate grows with the square root of a period's length, and passes 1 part in 10¹³ at about 10,000 steps.
-- **A very wide indicator.** The error of a proportional path can be as many times larger as the largest reading is than the smallest, from the last frozen step on. An indicator that spans about 15 orders of magnitude can lose the shape within a period, where huge pulls cancel out. Beyond that, or with an additive range over 10³⁰, the error alone can cause `:out_of_range`. That's rare, until floats overflow at nearly 300 orders.
+- **Publishing.** With values of about 10¹⁰ or more, a running sum can be so near a tie that it's rounded one way before publishing and the other way after, which moves a unit. From about 10¹⁵, floats can't tell a gap from 1, so the series carries on from the published value, or past 2⁵³ from the float that's nearest to it.
+- **A very wide indicator** isn't refused for its width. The error of a proportional path can be as many times larger as the largest reading is than the smallest, from the last frozen step on. An indicator that spans about 15 orders of magnitude can lose the shape within a period, where huge pulls cancel out. Beyond that, or with an additive range over 10³⁰, the error alone can cause `:out_of_range`. That's rare, until floats overflow at nearly 300 orders.
 
 ## What's proved
 For every input:
 - The series has a value for each step, and each period's values add up exactly to its total. So all that's before the unfinished period adds up to all of the totals.
 - The series begins with the frozen values, unchanged.
+- The number that the solver is given to carry on from is less than 1 from the last frozen value, as floats measure it. A steady value is checked for that on every call. That it's the right steady value, and that the path then follows it, is only tested.
 - A total is refused if its period is wholly frozen and adds up to something else, and a `:contradicted` refusal gives the first period that does, with its true figures.
 - Proportional adjustment is used exactly when it's asked for and the indicator is positive throughout. A fallback is reported, with the first step that caused it. That the values then follow the reported method is only tested.
 - Exactly the values that were passed as frozen are marked frozen, and exactly the unfinished period's other values are marked provisional. `firm_values()` returns all but the provisional ones.
@@ -76,9 +95,10 @@ For every input:
 ## What's only tested
 These are compared with an exact solution of the textbook equations, in big integers.
 - That the path is the best one: on generated series of up to 12 steps, and of 3 to 8 uneven periods from a week to a year of days, by each method. Longer series are checked against known answers.
+- That the path carries on from the steady value just when the rule says so, with any number of steps frozen.
 - That rounding leaves each value within 1 of that path, and each running sum within a half, apart from float error.
 - That a tied unit goes to the later step. That relies on the estimate of float error covering the real one, which is tested on periods of up to 366 steps, with indicators that span up to 12 orders of magnitude, and on periods of up to 35,040 steps whose readings repeat.
 - That one huge reading leaves each period as accurate as the size of its own values allows.
 - That a series whose exact values fit in Ints isn't refused as `:out_of_range`, short of the limits under Accuracy. It's tried near an Int's limit, on extreme numbers, and on a fixed sample of very wide indicators.
 
-It's also only tested that a refund is spread as the charge was, that only the last frozen value and its reading shape what follows, that the unfinished period's readings change no firm value except by a fallback, and that refusals and methods print the right words.
+It's also only tested that a refund is spread as the charge was, that publishing changes no later figure where the totals keep one ratio or difference, that values and readings before the guide period shape nothing, that extreme readings in frozen history don't get an ordinary series refused, that the unfinished period's readings change no firm value except by a fallback, and that refusals and methods print the right words.

@@ -10,6 +10,7 @@ must not panic
 
 import ./rounding
 import ./smoothing { FloatPath, Span }
+import ./steady { Guide }
 
 // A run of `length` steps, whose values have to add up to `total`.
 pub data Period { length: Int, total: Int }
@@ -95,6 +96,7 @@ Refusal is Shown {
 //
 // `frozen` is the history that's been published, from step 0 on. It may end partway through a
 // period. The series begins with those values, and carries on smoothly from the last of them.
+// That was rounded, so its steady value is used instead if it's less than 1 away (see README.md).
 //
 // `unfinished` is the number of steps after the last period, which have no total yet. They keep the
 // latest ratio to the indicator, or the latest difference from it.
@@ -135,11 +137,7 @@ pub fn spread(
   claim if fails :out_of_range {
     size = steps_in(periods) + unfinished
     makes_sense
-      and not is_modest(
-        find_path(spans_of(periods, frozen), size, indicator, adjustment).0,
-        periods,
-        frozen,
-      )
+      and not is_modest(find_path(periods, frozen, size, indicator, adjustment).0, periods, frozen)
   }
 
   claim if fails :contradicted(at, total, frozen_sum) {
@@ -182,7 +180,7 @@ pub fn spread(
   if frozen.size > size { fail :too_many_frozen(size, frozen.size) }
   check_frozen(frozen, periods)
 
-  (path, method) = find_path(spans_of(periods, frozen), size, indicator, adjustment)
+  (path, method) = find_path(periods, frozen, size, indicator, adjustment)
   Series {
     values: round_path(path, periods, frozen),
     statuses: List.filled_by(size, step => status_at(step, frozen.size, finished)),
@@ -244,16 +242,52 @@ fn check_frozen(frozen: [Int], periods: [Period]) fails Refusal {
   }
 }
 
-// Returns the sums that the path has to meet. The last frozen value is a span of its own, and
-// nothing before it matters. A period that's partly frozen is left with the rest of its steps and
-// of its total.
-fn spans_of(periods: [Period], frozen: [Int]) -> List<Span> {
+// Returns the last frozen step with its guide period, which is the one that it's in, or else the
+// last. Returns none if nothing is frozen, or there's no period.
+fn guide_of(periods: [Period], frozen: [Int]) -> Guide? {
+  proved require none_empty(periods) and steps_in(periods) <= Size.max_items()
+  claim (result is none) == (frozen.is_empty() or periods.is_empty())
+  claim if result is some(guide) {
+    guide.step == frozen.size - 1
+      and guide.published == frozen[guide.step]
+      and guide.end <= steps_in(periods)
+  }
+
+  published = try frozen.last()
+  var start = 0
+  for at, period in periods {
+    invariant start == steps_in(periods[..at]) and (at < periods.size or at == 0)
+
+    end = start + period.length
+    if end >= frozen.size or at + 1 == periods.size {
+      return Guide { step: frozen.size - 1, published, start, end, total: period.total }
+    }
+
+    start = end
+  }
+
+  none
+}
+
+// Returns the sums that the path has to meet. The last frozen step is a span of its own, with
+// `steady_value` if there is one, and nothing before it matters. A period that's partly frozen is
+// left with the rest of its steps, and what its published values leave of its total.
+fn spans_of(periods: [Period], frozen: [Int], steady_value: F64? = none) -> List<Span> {
   proved require none_empty(periods) and steps_in(periods) <= Size.max_items()
   claim smoothing.fit_in(result, max(frozen.size, steps_in(periods)))
+  claim if frozen.last() is some(value) {
+    result.first() is some(span)
+      and span.start + 1 == span.end == frozen.size
+      and identical(span.total, steady_value else F64(value))
+  }
 
   var spans = List<Span>()
   if frozen.last() is some(value) {
-    spans.push(Span { start: frozen.size - 1, end: frozen.size, total: F64(value) })
+    spans.push(Span {
+      start: frozen.size - 1,
+      end: frozen.size,
+      total: steady_value else F64(value),
+    })
   }
 
   var start = 0
@@ -274,25 +308,55 @@ fn spans_of(periods: [Period], frozen: [Int]) -> List<Span> {
 
 // Returns the unrounded path, and how it was found.
 fn find_path(
-  spans: [Span],
+  periods: [Period],
+  frozen: [Int],
   size: Size,
   indicator: [F64]?,
   adjustment: Adjustment,
 ) -> (FloatPath, Method) {
-  proved require smoothing.fit_in(spans, size)
+  proved require none_empty(periods)
+    and max(frozen.size, steps_in(periods)) <= size <= Size.max_items()
   proved require if indicator is some(readings) { readings.size == size }
 
   // The method that's reported is the one that was used.
   claim (smoothing.proportional_path called) == (result.1 is :proportional)
   claim (smoothing.additive_path called) == (result.1 is :additive | :additive_fallback(_))
 
-  readings = indicator else return (smoothing.even_path(spans, size), :no_indicator)
-  if adjustment is :additive { return (smoothing.additive_path(spans, readings), :additive) }
-  if readings.find_where(reading => not (reading > 0.0)) is some(step) {
-    return (smoothing.additive_path(spans, readings), :additive_fallback(step))
+  // No path carries on from a number that's 1 or more from the last published value.
+  claim before smoothing.even_path(spans, _) { starts_near(spans, frozen) }
+  claim before smoothing.additive_path(spans, _) { starts_near(spans, frozen) }
+  claim before smoothing.proportional_path(spans, readings, first_ratio) {
+    starts_near(spans, frozen)
+      and if first_ratio is some(ratio) {
+        0 < frozen.size <= readings.size
+          and is_near_last(ratio.times(readings[frozen.size - 1]), frozen)
+      }
   }
 
-  (smoothing.proportional_path(spans, readings), :proportional)
+  if frozen.last() is some(published) {
+    proof steady.is_within_one_of_itself(published)
+  }
+
+  guide = guide_of(periods, frozen)
+  readings = indicator else {
+    value = guide.map(found => steady.even_value(found)) else none
+    return (smoothing.even_path(spans_of(periods, frozen, value), size), :no_indicator)
+  }
+
+  method = method_for(readings, adjustment)
+  if method is :proportional {
+    ratio = guide.map(found => steady.ratio(found, readings)) else none
+    return (smoothing.proportional_path(spans_of(periods, frozen), readings, ratio), method)
+  }
+
+  value = guide.map(found => steady.additive_value(found, readings)) else none
+  (smoothing.additive_path(spans_of(periods, frozen, value), readings), method)
+}
+
+fn method_for(readings: [F64], adjustment: Adjustment) -> Method {
+  if adjustment is :additive { return :additive }
+  step = readings.find_where(reading => not (reading > 0.0)) else return :proportional
+  :additive_fallback(step)
 }
 
 // Returns the frozen values, and then the rest of the path in whole numbers.
@@ -410,6 +474,18 @@ pub spec fn is_called_for(method: Method, indicator: [F64]?, adjustment: Adjustm
       and is_positive(readings[..step])
       and not (readings[step] > 0.0)
   }
+}
+
+// Whether the path starts at the last frozen step, if there is one, and less than 1 from its value.
+spec fn starts_near(spans: [Span], frozen: [Int]) -> Bool {
+  frozen.is_empty()
+    or (spans.first() is some(span)
+      and span.start + 1 == span.end == frozen.size
+      and is_near_last(span.total, frozen))
+}
+
+spec fn is_near_last(value: F64, frozen: [Int]) -> Bool {
+  frozen.last() is some(published) and steady.is_within_one(value, published)
 }
 
 // Whether the path, the frozen values and any one total add up to a safe size, without their signs.

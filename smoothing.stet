@@ -11,6 +11,7 @@
 import math
 import ./float_error
 import ./running_sum { RunningSum }
+import ./steady { Ratio }
 import ./tridiagonal { Row }
 
 // The steps in start..end, whose values have to add up to total. A list of spans has no gaps. The
@@ -25,18 +26,35 @@ pub spec fn fit_in(spans: [Span], size: Int) -> Bool {
   every span in spans { span.end <= size }
 }
 
-// Returns the path whose ratio to the indicator changes least.
-pub fn proportional_path(spans: [Span], indicator: [F64]) -> FloatPath {
+// Returns the path whose ratio to the indicator changes least. With `first_ratio`, the first span
+// is one step, and the path carries on from that ratio in place of the step's own.
+pub fn proportional_path(
+  take spans: List<Span>,
+  indicator: [F64],
+  first_ratio: Ratio? = none,
+) -> FloatPath {
+  proved require if first_ratio is not none {
+    spans.size > 0 and spans[0].end == spans[0].start + 1
+  }
+
   proved require fit_in(spans, indicator.size)
   proved require every value in indicator { value > 0.0 }
   claim result.values.size == indicator.size
 
   // The indicator's scale doesn't affect the answer, so it's removed before it can overflow a sum.
-  first = spans.first() else return even_path(spans, indicator.size)
+  first = copy spans.first() else return even_path(spans, indicator.size)
   largest = indicator[first.start..].max() else never
   (_, exponent) = largest.frexp()
-  weights = indicator.map(value => value.ldexp(-exponent))
-  weighted_path(spans, spans, List.filled(spans.size, 0.0), weights)
+  var weights = indicator.map(value => value.ldexp(-exponent))
+  if first_ratio is some(ratio) {
+    // Only the step's ratio reaches its neighbors, so it's given a weight that can't be too tiny.
+    weights[first.start] = 1.0
+    spans[0].total = ratio.value.ldexp(exponent - ratio.power)
+  }
+
+  var path = weighted_path(spans, spans, List.filled(spans.size, 0.0), weights)
+  if first_ratio is not none { path.values[first.start] = first.total }
+  path
 }
 
 // Returns the path whose difference from the indicator changes least.

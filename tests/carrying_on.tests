@@ -65,6 +65,70 @@ test "with no period, the series carries on from the published value" {
   expect after([0], [], 3, [0.001, 1.0, 1.0]) == [0, 0]
 }
 
+// Each steady value is 30, in decimals.
+test "a gap of 1 counts as 1, whichever side of it decimal readings put the floats" {
+  periods = [Period { length: 2, total: 40 }]
+  last = each(29, 31)
+  for tenths in 1..300 {
+    tripled = [tenths, 3 * tenths, 3 * tenths].map(reading => F64(reading) / 10.0)
+    expect after([40 - last, last], periods, 1, tripled) == [last]
+    risen = [10_100, 10_300, 10_300].map(reading => F64(reading + tenths) / 10.0)
+    expect after([40 - last, last], periods, 1, risen, :additive) == [last]
+  }
+}
+
+test "a gap that's just under 1 is told from 1, with small readings or huge whole ones" {
+  periods = [Period { length: 1000, total: 1 }]
+  frozen = List.filled(999, 0) + [1]
+  readings = List.filled(1002, each(0.1, 1e15, 1e308))
+  expect after(frozen, periods, 2) == [0, 0]
+  expect after(frozen, periods, 2, readings, each(Adjustment.all)) == [0, 0]
+}
+
+test "a high level of fractional readings doesn't put every gap in doubt" {
+  readings = [4e15 + 0.5; 4]
+  expect after([0, 1], [Period { length: 2, total: 1 }], 2, readings, :additive) == [0, 1]
+}
+
+test "an additive steady value is found though huge readings cancel the total" {
+  huge = 1 << 60
+  readings = [F64(huge), 0.0, 0.0, 0.0]
+  expect after([huge + 1, 0], [Period { length: 2, total: huge + 1 }], 2, readings, :additive)
+    == [0, 1]
+}
+
+test "a partly frozen period is guided by its whole total, and shares out just the rest" {
+  from_sunday = weeks_of_readings(2)[6..13]
+  expect after([0], [week], 0, from_sunday) == [100, 100, 100, 100, 100, 0]
+  expect after([1], [week], 0, from_sunday).sum() == 499
+}
+
+// README.md gives this as a limit.
+test "the rounded remainder that's left to a period's tiny steps is followed" {
+  expect after(usual_week[..5], [week], 7, weeks_of_readings(2))
+    == [0, 0, -20, -20, -20, -20, -20, 0, 0]
+  expect after(usual_week[..6], [week, week], 0, weeks_of_readings(2))
+    == [0, 45, 82, 109, 127, 137, 0, 0]
+}
+
+test "extreme readings in the guide period don't get an ordinary series refused" {
+  extreme = each(5e-324, 2.3e-308, 1e308)
+  readings = [extreme, extreme, 1.0, 1.0, 1.0]
+  adjustment = each(Adjustment.all)
+  periods = [Period { length: 3, total: 85 }, Period { length: 2, total: 10 }]
+  expect after([40, 40, 5], periods, 0, readings, adjustment) == [5, 5]
+  half = each(0, 40)
+  guide = Period { length: 2, total: 2 * half }
+  expect after([half, half, 5], [guide], 3, readings, adjustment) == [5, 5]
+}
+
+// Whether it should be is an open question in NOTES.md.
+test "a steady ratio that's too large is refused, as it is with nothing frozen" {
+  frozen: List<Int> = each([], [0, 0, 1, 0])
+  readings = [1e-300, 1e-300, 1e-300, 1e-300, 1.0]
+  expect after(frozen, [Period { length: 4, total: 1 }], 1, readings) fails :out_of_range
+}
+
 // Publishes up to the end of each period in turn.
 fn expect_unchanged(periods: [Period], unfinished: Int, indicator: [F64]?, adjustment: Adjustment) {
   values = denton.spread(periods, indicator, adjustment, [], unfinished).values
