@@ -2,10 +2,6 @@
 
 ## Open questions about the spec
 - **Should a steady value be used when the guide period's readings are all tiny for its total?** Here it is, as the rule says. A total of 1 over four readings of 10⁻³⁰⁰, published as 0 0 1 0 and followed by a reading of 1, is refused as `:out_of_range`, just as it is with nothing frozen. I took that not to be an ordinary series. The alternative is to carry on from the published 0, which would hide the huge ratio behind zeros.
-- **May a fine value be negative?** The spec doesn't say, and accounts can be negative, so here it may. As in any Denton benchmarking, the path can dip below zero where a very small total sits beside a large one, even if every input is positive. So it can beside a period whose readings are tiny for its total: totals of 300 and 30 over 3 steps each, with readings of 10 and then 0.1, give -89 52 337 8 10 12. The alternative is an option that keeps values at zero or above.
-- **When do frozen values contradict a total?** Here, when its whole period is frozen and adds up to something else. A period that's partly frozen can always be met, since values may be negative: if 120 of a total of 100 is frozen, the steps that are left share -20.
-- **Can a provisional value be frozen?** Here it can. Whatever is passed as published history is kept and marked frozen, even in the unfinished period.
-- **Should an indicator that's too wide for floats be refused?** Here it isn't, and the totals are still met, but the shape can be lost. Totals of 7, 5 and 7 over 1, 2 and 1 steps, with readings of 1, 10¹⁷, 10¹⁷ and 1, give -20 and 25 in the middle, where the exact answer is 2 and 3. With 10³⁵ they're refused as `:out_of_range`. The exact answer is just as fragile, since changing the first reading in its 16th decimal place makes it -23 and 28.
 
 ## Rules that must always hold
 1. The fine values in each period add up exactly to its total.
@@ -20,6 +16,10 @@
 Floats limit the last three, as README.md says under Accuracy.
 
 ## Other rules
+- Values may be negative, even if every input is positive. Totals of 300 and 30 over 3 steps each, with readings of 10 and then 0.1, give -89 52 337 8 10 12.
+- Only a wholly frozen period contradicts its total. If 120 of a total of 100 is frozen, the steps that are left share -20.
+- Frozen values may reach into the unfinished period, where they're kept and marked frozen.
+- A very wide indicator isn't refused for its width. The totals are still met, but the shape can be lost, or float error can cause `:out_of_range`, and README.md has to give that limit. Totals of 7, 5 and 7 over 1, 2 and 1 steps, with readings of 1, 10¹⁷, 10¹⁷ and 1, give -20 and 25 in the middle, where the exact answer is 2 and 3.
 - Rounding follows the running sum within each period, and in the unfinished one, so spare units come at even intervals. On an exact tie, the unit goes to the later step, and so does a negative unit. A running sum that floats can't tell from a tie counts as one.
 - Negating the totals of a series with no indicator negates its values, so a refund is spread as the charge was.
 - If totals are so large that floats miss whole units, the period's largest value makes up the difference.
