@@ -1,7 +1,7 @@
 # Notes
 
 ## Open questions about the spec
-- **Should a steady value be used when the guide period's readings are all tiny for its total?** Here it is, as the rule says. A total of 1 over four readings of 10⁻³⁰⁰, published as 0 0 1 0 and followed by a reading of 1, is refused as `:out_of_range`, just as it is with nothing frozen. I took that not to be an ordinary series. The alternative is to carry on from the published 0, which would hide the huge ratio behind zeros.
+None.
 
 ## Rules that must always hold
 1. The fine values in each period add up exactly to its total.
@@ -9,23 +9,30 @@
 3. A total that my published values contradict is refused, and I'm told which.
 4. Proportional adjustment is used only if my indicator is positive throughout, and I'm told when it wasn't used.
 5. A value that's neither published nor backed by a total is marked provisional.
-6. Apart from rounding, no other series that meets my totals follows my indicator's movements better.
-7. Where all my totals keep one ratio to the indicator, publishing up to the end of a period changes none of the later figures. With additive adjustment or a fallback, that's one difference.
-8. The series never carries on from a number that's 1 or more from my last published value.
+6. Every value that I haven't published is within my floor and ceiling, however large the numbers are.
+7. A total is refused for the bounds exactly when no whole numbers inside them could meet it.
+8. Apart from rounding, no other series that meets my totals, with its benchmarked steps inside my bounds, follows my indicator's movements better.
+9. Where all my totals keep one ratio to the indicator, and no bound holds a benchmarked step back, publishing up to the end of a period changes none of the later figures. With additive adjustment or a fallback, that's one difference.
+10. The series never carries on from a number that's 1 or more from my last published value.
 
 Floats limit the last three, as README.md says under Accuracy.
 
 ## Other rules
-- Values may be negative, even if every input is positive. Totals of 300 and 30 over 3 steps each, with readings of 10 and then 0.1, give -89 52 337 8 10 12.
-- Only a wholly frozen period contradicts its total. If 120 of a total of 100 is frozen, the steps that are left share -20.
+- With no floor, values may be negative, even if every input is positive. Totals of 300 and 30 over 3 steps each, with readings of 10 and then 0.1, give -89 52 337 8 10 12.
+- Only a wholly frozen period contradicts its total. If 120 of a total of 100 is frozen, the steps that are left share -20, unless a floor puts that out of reach.
 - Frozen values may reach into the unfinished period, where they're kept and marked frozen.
 - A very wide indicator isn't refused for its width. The totals are still met, but the shape can be lost, or float error can cause `:out_of_range`, and README.md has to give that limit. Totals of 7, 5 and 7 over 1, 2 and 1 steps, with readings of 1, 10¹⁷, 10¹⁷ and 1, give -20 and 25 in the middle, where the exact answer is 2 and 3.
 - Rounding follows the running sum within each period, and in the unfinished one, so spare units come at even intervals. On an exact tie, the unit goes to the later step, and so does a negative unit. A running sum that floats can't tell from a tie counts as one.
-- Negating the totals of a series with no indicator negates its values, so a refund is spread as the charge was.
-- If totals are so large that floats miss whole units, the period's largest value makes up the difference.
+- Negating the totals of a series with no indicator negates its values, so a refund is spread as the charge was. Any bounds have to be negated and swapped too.
+- If totals are so large that floats miss whole units, the period's largest value makes up the difference. What a bound stops it from taking goes to the next largest.
 - Of frozen history, only the last value, its reading, and its guide period's total and readings affect the shape of what follows. The earlier values count only toward their periods' totals.
 - An extreme reading in frozen history doesn't get an ordinary series refused.
+- A steady value is used even if the guide period's readings are all tiny for its total. A total of 1 over four readings of 10⁻³⁰⁰, published as 0 0 1 0 and followed by a reading of 1, is refused as `:out_of_range`, just as it is with nothing frozen.
 - A gap from the steady value that's 1 in decimals counts as 1, though the readings were rounded as they became floats. With additive adjustment, at most 1/16 is allowed for that.
 - The unfinished period's readings change no firm value, unless they cause a fallback.
 - A zero or negative reading causes a fallback even if it's in frozen history or in the unfinished period.
 - If several totals are contradicted, the first is reported. Malformed input is reported before any of them.
+- A floor above the ceiling is malformed input, even if no step is left for them to bound. Other malformed input is reported before it.
+- A total that the bounds put out of reach is reported only if none is contradicted, and then it's the first such total, whichever bound it's for.
+- A provisional step that would pass a bound is cut to it, even if it wouldn't have fitted in an Int. Rounding follows the running sum of the cut values.
+- Frozen values may lie outside the bounds, and so may the steady value that the series carries on from.
