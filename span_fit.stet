@@ -142,12 +142,9 @@ fn solve(
   claim result.0.size == steps.size
 
   // Weights are measured against the heaviest free step's, so that their squares can't underflow.
-  var heaviest: Size? = none, unit = 0.0
+  var unit = 0.0
   for at, step in steps {
-    if holds[at] is none and step.weight > unit {
-      heaviest = at
-      unit = step.weight
-    }
+    if holds[at] is none { unit = max(unit, step.weight) }
   }
 
   var shapes = List.filled(steps.size, Shape { weight: 0.0, line: left, bulge: 0.0 })
@@ -171,8 +168,8 @@ fn solve(
   // With every step held, there's nothing to scale.
   var ratios = shapes.map(shape => shape.line)
   var factor = Estimate { value: 0.0, error: 0.0 }, resistance = 0.0
-  if heaviest is some(at) {
-    (ratios, factor, resistance) = meet_total(shapes, at, rest_of(total, steps, holds, unit))
+  if unit > 0.0 {
+    (ratios, factor, resistance) = meet_total(shapes, rest_of(total, steps, holds, unit))
   }
 
   (
@@ -253,38 +250,43 @@ fn rest_of(total: F64, steps: [Step], holds: [F64?], unit: F64) -> Estimate {
 }
 
 // Returns the ratios, the factor, and how much the factor rises for each unit of the total.
-fn meet_total(shapes: [Shape], heaviest: Size, rest: Estimate) -> (List<Estimate>, Estimate, F64) {
-  proved require heaviest < shapes.size
+fn meet_total(shapes: [Shape], rest: Estimate) -> (List<Estimate>, Estimate, F64) {
   claim result.0.size == shapes.size
 
-  // This solves for the heaviest step's ratio, where an error would cost the most. `lowered` is the
-  // sum that the others have when that's 0.
-  pivot = shapes[heaviest]
-  var bulk = RunningSum(), lowered = RunningSum(), doubt = 0.0
+  var bulk = RunningSum(), lines = RunningSum(), doubt = 0.0
   for shape in shapes {
     if shape.weight == 0.0 { continue }
     bulk.add(shape.weight * shape.bulge)
-    lowered.add(shape.weight * (shape.line.value - pivot.line.value * (shape.bulge / pivot.bulge)))
+    lines.add(shape.weight * shape.line.value)
     doubt += shape.weight * shape.line.error
   }
 
   resistance = 1.0 / bulk.value()
-  pivot_ratio = (rest.value - lowered.value()) * (pivot.bulge * resistance)
-  ratios = shapes.map(shape => {
-    if shape.bulge == 0.0 { return shape.line }
-    rise = shape.bulge / pivot.bulge
-    value = (shape.line.value - pivot.line.value * rise) + pivot_ratio * rise
+  factor = Estimate {
+    value: (rest.value - lines.value()) * resistance,
+    error: (rest.error + doubt) * resistance,
+  }
 
-    // The total takes back a share of the step's own error, and hands it a share of the others'.
-    share = shape.bulge * resistance
-    kept = shape.line.error * (1.0 - shape.weight * share).abs()
-    handed = share * (doubt - shape.weight * shape.line.error + rest.error)
-    Estimate { value, error: kept + handed + noise * value.abs() }
+  var ratios = shapes.map(shape => {
+    Estimate {
+      value: shape.line.value + factor.value * shape.bulge,
+      error: shape.line.error + factor.error * shape.bulge,
+    }
   })
 
-  factor = Estimate {
-    value: (pivot_ratio - pivot.line.value) / pivot.bulge,
-    error: (doubt + rest.error) * resistance,
+  // If one step makes most of the bulge, its line may be huge and cancel out. It's more accurate
+  // to give it what the others leave.
+  if shapes.find_where(shape => shape.weight * shape.bulge * resistance > 0.75) is some(main) {
+    var left_over = RunningSum(), error = rest.error
+    left_over.add(rest.value)
+    for at, shape in shapes {
+      if at == main or shape.weight == 0.0 { continue }
+      left_over.add(-shape.weight * ratios[at].value)
+      error += shape.weight * ratios[at].error
+    }
+
+    weight = shapes[main].weight
+    ratios[main] = Estimate { value: left_over.value() / weight, error: error / weight }
   }
 
   (ratios, factor, resistance)
