@@ -4,7 +4,7 @@ import ./model { Constraint, ExactPath }
 import ./smoothing { FloatPath }
 
 // Rounding adds up the errors from the start of each span, so that's how they're compared.
-fn expect_covered(found: FloatPath, exact: ExactPath, spans: [Span]) {
+pub fn expect_covered(found: FloatPath, exact: ExactPath, spans: [Span]) {
   var drift = 0.0, allowed = 0.0
   for at, value in found.values {
     if spans.any(span => span.end == at) {

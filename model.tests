@@ -112,6 +112,96 @@ pub fn exact_path(constraints: [Constraint], weights: [F64], offsets: [F64]) -> 
   ExactPath { numerators, denominator: determinant.abs().shl(doublings) }
 }
 
+// The values in start..end have to be at least the floor, and at most the ceiling.
+pub data Band { start: Int, end: Int, floor: Int?, ceiling: Int? }
+
+// Returns the bound that a step's value is beyond, if any.
+pub fn Band.passed_by(self, path: ExactPath, step: Int) -> Int? {
+  if not (@start <= step < @end) { return none }
+  if @floor is some(floor) and path.compare(step, floor) < 0 { return floor }
+  if @ceiling is some(ceiling) and path.compare(step, ceiling) > 0 { return ceiling }
+  none
+}
+
+fn ExactPath.compare(self, step: Int, value: Int) -> Int {
+  @numerators[step].compare(@denominator.mul_int(value))
+}
+
+// Returns the best path inside the band. It tries holding steps at the bounds that they pass, in
+// every order, until it finds a path that `is_best_within` accepts.
+pub fn exact_path_within(
+  band: Band,
+  constraints: [Constraint],
+  weights: [F64],
+  offsets: [F64],
+) -> ExactPath {
+  var waiting: List<List<(Int, Int)>> = [[]], seen = Set<List<(Int, Int)>>()
+  while waiting.pop() is some(holds) {
+    held = holds.map(((step, total)) => Constraint { start: step, end: step + 1, total })
+    path = exact_path(constraints + held, weights, offsets)
+    if is_best_within(band, path, constraints, weights, offsets) { return path }
+    for step in band.start..band.end {
+      bound = band.passed_by(path, step) else continue
+
+      // A period's total already fixes the last of its steps.
+      period = constraints.first_where(each => each.start <= step < each.end) else never
+      free = period.end - max(period.start, band.start)
+      if held.count(each => period.start <= each.start < period.end) + 1 == free { continue }
+      more = (holds + [(step, bound)]).sorted()
+      if not seen.has(more) {
+        seen.add(more)
+        waiting.push(more)
+      }
+    }
+  }
+
+  panic("no path is inside the band")
+}
+
+// Whether a path that meets the constraints is inside the band, and can't be improved by moving a
+// little from one step to another in the same period. The measure is convex, so then it's the best.
+pub fn is_best_within(
+  band: Band,
+  path: ExactPath,
+  constraints: [Constraint],
+  weights: [F64],
+  offsets: [F64],
+) -> Bool {
+  // These are each step's r, and the cost of adding to its value, but for one positive factor.
+  (whole_weights, _) = doubled_until_whole(weights)
+  (whole_offsets, doublings) = doubled_until_whole(offsets)
+  ratios = List.filled_by(weights.size, t => Fraction {
+    numerator: path.numerators[t].shl(doublings).sub(whole_offsets[t].mul(path.denominator)),
+    denominator: whole_weights[t],
+  })
+
+  costs = List.filled_by(weights.size, t => {
+    rise = ratios[t].minus(ratios[max(t - 1, 0)])
+    bend = rise.minus(ratios[min(t + 1, ratios.size - 1)].minus(ratios[t]))
+    Fraction { ..bend, denominator: bend.denominator.mul(whole_weights[t]) }
+  })
+
+  for period in constraints {
+    for from in max(period.start, band.start)..period.end {
+      if band.passed_by(path, from) is not none { return false }
+      if band.floor is some(floor) and path.compare(from, floor) == 0 { continue }
+      for to in max(period.start, band.start)..period.end {
+        if band.ceiling is some(ceiling) and path.compare(to, ceiling) == 0 { continue }
+        if costs[to].minus(costs[from]).numerator.sign() < 0 { return false }
+      }
+    }
+  }
+
+  true
+}
+
+fn Fraction.minus(self, other: Fraction) -> Fraction {
+  Fraction {
+    numerator: @numerator.mul(other.denominator).sub(other.numerator.mul(@denominator)),
+    denominator: @denominator.mul(other.denominator),
+  }
+}
+
 // Returns how far `value` is below what a step would get, if r were the same there and all through
 // a constraint, and met its total.
 pub fn steady_gap(
@@ -212,4 +302,17 @@ test "the model takes a total that isn't whole" {
   constraints = [Constraint { start: 0, end: 2, total: 7, fraction: half }]
   expect best_path(constraints, [1.0, 2.0], [3.0, 0.0]) == [4.5, 3.0]
   expect exact_path(constraints, [1.0; 2], [-0.25, 1.5]).floats() == [2.875, 4.625]
+}
+
+test "the model keeps inside a band, in a case that was worked by hand" {
+  constraints = [
+    Constraint { start: 0, end: 2, total: 0 },
+    Constraint { start: 2, end: 4, total: 12 },
+  ]
+
+  from_zero = Band { start: 0, end: 4, floor: 0, ceiling: none }
+  expect exact_path_within(from_zero, constraints, [1.0; 4], [0.0; 4]).floats()
+    == [0.0, 0.0, 4.8, 7.2]
+  expect exact_path_within(Band { ..from_zero, ceiling: 7 }, constraints, [1.0; 4], [0.0; 4]).floats()
+    == [0.0, 0.0, 5.0, 7.0]
 }

@@ -1,0 +1,127 @@
+import random
+import ./float_error
+import ./model { Band, Constraint }
+
+data Case { band: Band, constraints: List<Constraint>, weights: List<F64>, offsets: List<F64> }
+
+// Many totals are at a limit or near one. The first step may be frozen, far outside the band.
+fn drawn_case(edit rng: random.Rng, periods: Int, longest: Int, powers: Int) -> Case {
+  floor = rng.choice([0, 0, 5, -7]) else never
+  width = rng.choice([1, 3, 100, 1_000_000]) else never
+  frozen = rng.below(2)
+  var constraints = List<Constraint>(), end = frozen
+  if frozen == 1 {
+    constraints.push(Constraint { start: 0, end, total: rng.between(-900, 900) })
+  }
+
+  for _ in 0..rng.between(1, periods) {
+    length = rng.between(1, longest)
+    part = rng.between(0, length * width) >> (rng.choice([0, 0, 3, 60]) else never)
+    spare = if rng.chance(0.3) { length * width - part } else { part }
+    constraints.push(Constraint { start: end, end: end + length, total: length * floor + spare })
+    end += length
+  }
+
+  sides = rng.below(3)
+  size = end + rng.below(3)
+  moves = rng.choice([0, 0, 2 * width]) else never
+  Case {
+    band: Band {
+      start: frozen,
+      end,
+      floor: if sides == 1 { none } else { floor },
+      ceiling: if sides == 2 { none } else { floor + width },
+    },
+    constraints,
+    weights: List.filled_by(size, _ => {
+      if moves > 0 or powers == 0 { 1.0 } else { F64(rng.between(1, 9) << rng.below(powers)) }
+    }),
+    offsets: List.filled_by(size, _ => F64(rng.between(-moves, moves))),
+  }
+}
+
+fn Case.spans(self) -> List<Span> {
+  @constraints.map(each => Span { start: each.start, end: each.end, total: F64(each.total) })
+}
+
+fn Case.limits(self) -> Limits {
+  Limits {
+    low: @band.floor.map(floor => F64(floor)) else -F64.infinity(),
+    high: @band.ceiling.map(ceiling => F64(ceiling)) else F64.infinity(),
+  }
+}
+
+fn Case.path(self) -> FloatPath {
+  steps = List.filled_by(@weights.size, at => Step { weight: @weights[at], offset: @offsets[at] })
+  corridor = Corridor { start: @band.start, limits: @limits() }
+  best_path(@spans(), steps, @constraints.map(_ => 0.0), corridor)
+}
+
+// The error's estimate has to cover the real one, and be as small as README.md says.
+fn Case.expect_close(self, found: FloatPath, exact: model.ExactPath) {
+  float_error.expect_covered(found, exact, @spans())
+  expected = exact.floats()
+  width = (@weights.max() else never) / (@weights.min() else never)
+  size = 1.0 + expected.sum(value => value.abs()) + @offsets.sum(offset => offset.abs())
+  for at, value in found.values {
+    expect value.is_near(expected[at], 1e-13 * size * width)
+    expect found.errors[at] <= 1e-13 * size * width
+  }
+}
+
+test "the path is the model's, with readings that span up to 12 orders of magnitude" (seed: Int) {
+  var rng = random.new(seed)
+  drawn = drawn_case(edit rng, 3, 4, each(0, 1, 10, 37))
+  exact = model.exact_path_within(drawn.band, drawn.constraints, drawn.weights, drawn.offsets)
+  drawn.expect_close(drawn.path(), exact)
+}
+
+// These are too long for the model's search. So it holds the steps that the floats did, and then
+// judges for itself whether that gives the best path.
+test "the model finds no better path for weeks and months of days" (seed: Int) {
+  var rng = random.new(seed)
+  drawn = drawn_case(edit rng, 3, each(7, 31), rng.below(4))
+  Case { band, constraints, weights, offsets } = drawn
+  found = drawn.path()
+  var holds = List<Constraint>()
+  for period in constraints[band.start..] {
+    var own = List<Constraint>()
+    for step in period.start..period.end {
+      for bound in [band.floor, band.ceiling] {
+        if bound is some(total) and found.values[step].is_near(F64(total), found.errors[step]) {
+          own.push(Constraint { start: step, end: step + 1, total })
+        }
+      }
+    }
+
+    holds.extend(own.first_items(period.end - period.start - 1))
+  }
+
+  exact = model.exact_path(constraints + holds, weights, offsets)
+  expect model.is_best_within(band, exact, constraints, weights, offsets)
+  drawn.expect_close(found, exact)
+}
+
+test "no move within a span makes a long path smoother" (seed: Int) {
+  var rng = random.new(seed)
+  (periods, longest) = each((300, 3), (60, 31), (4, 2000))
+  drawn = drawn_case(edit rng, periods, longest, rng.below(4))
+  FloatPath { values, errors } = drawn.path()
+  limits = drawn.limits()
+  ratios = List.filled_by(values.size, at => (values[at] - drawn.offsets[at]) / drawn.weights[at])
+  tolerance = 1e-12 * (1.0 + (ratios.map(ratio => ratio.abs()).max() else never))
+  for span in drawn.spans()[drawn.band.start..] {
+    own = values[span.start..span.end]
+    expect own.sum().is_near(span.total, tolerance * F64(own.size) * 100.0)
+    var cheapest_rise = F64.infinity(), best_fall = -F64.infinity()
+    for at in span.start..span.end {
+      expect limits.low - errors[at] <= values[at] <= limits.high + errors[at]
+      bend = 2.0 * ratios[at] - ratios[max(at - 1, 0)] - ratios[min(at + 1, ratios.size - 1)]
+      cost = bend / drawn.weights[at]
+      if values[at] + errors[at] < limits.high { cheapest_rise = min(cheapest_rise, cost) }
+      if values[at] - errors[at] > limits.low { best_fall = max(best_fall, cost) }
+    }
+
+    expect best_fall <= cheapest_rise + tolerance
+  }
+}
