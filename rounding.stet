@@ -7,26 +7,38 @@
 // On a tie, the unit waits for a later step. Floats seldom land on a tie exactly, so each value
 // comes with an error, and a running sum that's within its errors of a tie is taken for one.
 
+import ./bounds { Bounds }
+
 // The errors are cautious, so with huge totals they'd make a tie of almost anything.
 const max_slack = 0.0625
 
 // Rounding is proved to succeed on numbers whose sizes add up to this. Many larger ones fit too.
 pub const safe_size = 4_000_000_000_000_000_000
 
-// Rounds a period that has no total. Returns none if a value doesn't fit in an Int.
-pub fn round(path: [F64], errors: [F64]) -> List<Int>? {
+// Rounds a period that has no total, and whose path is inside the bounds. Returns none if a value
+// doesn't fit in an Int.
+pub fn round(path: [F64], errors: [F64], bounds: Bounds = Bounds {}) -> List<Int>? {
   require errors.size == path.size
-  claim if result is some(values) { values.size == path.size }
+  claim if result is some(values) { values.size == path.size and bounds.allow_all(values) }
   claim if gross(path) <= safe_size { result is not none }
 
-  to_ints(carry_fractions(path, errors))
+  to_ints(carry_fractions(path, errors), bounds)
 }
 
-// Rounds a period whose path adds up to total, as nearly as floats can. Returns none if a value
-// doesn't fit in an Int.
-pub fn round_to_total(path: [F64], errors: [F64], total: i128) -> List<Int>? {
+// Rounds a period whose path adds up to total inside the bounds, as nearly as floats can. Returns
+// none if a value doesn't fit in an Int.
+pub fn round_to_total(
+  path: [F64],
+  errors: [F64],
+  total: i128,
+  bounds: Bounds = Bounds {},
+) -> List<Int>? {
   require not path.is_empty(), errors.size == path.size
-  claim if result is some(values) { values.size == path.size and values.sum() == total }
+  proved require bounds.allow_sum(total, path.size)
+  claim if result is some(values) {
+    values.size == path.size and values.sum() == total and bounds.allow_all(values)
+  }
+
   claim if gross(path) + magnitude(total) <= safe_size { result is not none }
 
   if not path.all(value => value.is_finite()) { return none }
@@ -36,11 +48,29 @@ pub fn round_to_total(path: [F64], errors: [F64], total: i128) -> List<Int>? {
   largest = path.find_max_by(value => value.abs()) else never
   var rounded = carry_fractions(path, errors)
   rounded[largest] = 0.0
-  var values = try to_ints(rounded)
+  var values = try to_ints(rounded, bounds)
   prove if gross(path) <= safe_size { magnitude(values.sum()) <= 2 * gross(path) + 4 * path.size }
 
-  values[largest] = try Int.of(try total.checked_sub(wide_sum(values)))
+  var missing = try total.checked_sub(wide_sum(values))
+  missing = try give(edit values, largest, missing, bounds)
+  if missing == 0 { return values }
+
+  // What a bound stops it from taking goes to the next largest.
+  for at in List.filled_by(path.size, at => at).sorted_by(at => -path[at].abs()) {
+    missing = try give(edit values, at, missing, bounds)
+  }
+
   values
+}
+
+// Adds as much of `amount` to one value as the bounds allow, and returns the rest. Returns none if
+// the value doesn't fit in an Int.
+fn give(edit values: List<Int>, at: Size, amount: i128, bounds: Bounds) -> i128? {
+  proved require at < values.size
+
+  wanted = try amount.checked_add(values[at])
+  values[at] = try bounds.cut(wanted)
+  wanted.checked_sub(values[at])
 }
 
 // Adds up Ints in a type that their sum can't overflow.
@@ -82,9 +112,11 @@ fn slack_for(error: F64) -> F64 {
   if 0.0 <= error <= max_slack { error } else { max_slack }
 }
 
-fn to_ints(wholes: [F64]) -> List<Int>? {
+// Only float error can have taken a value outside the bounds.
+fn to_ints(wholes: [F64], bounds: Bounds) -> List<Int>? {
   claim if result is some(values) {
-    values.size == wholes.size and every at, whole in wholes { whole.to_int() == some(values[at]) }
+    values.size == wholes.size
+      and every at, whole in wholes { bounds.cut_whole(whole) == some(values[at]) }
   }
 
   claim if result is none {
@@ -93,7 +125,7 @@ fn to_ints(wholes: [F64]) -> List<Int>? {
 
   var values = List<Int>()
   values.reserve(wholes.size)
-  for whole in wholes { values.push(try whole.to_int()) }
+  for whole in wholes { values.push(try bounds.cut_whole(whole)) }
   values
 }
 

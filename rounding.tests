@@ -63,3 +63,20 @@ test "a value that doesn't fit in an Int is refused" {
 
 expect round_exact_to([1e19], 10_000_000_000_000_000_000) is none
 expect round_exact_to([F64.infinity(), 1.0], 5) is none
+
+test "the units that a bound keeps from the largest value go to the next largest" {
+  most = 1_000_000_000_000_000_002
+  expect round_to_total([3.0, 1e18, 1e17], [0.0; 3], 1_100_000_000_000_000_012, Bounds {
+    ceiling: most,
+  }) == some([3, most, 100_000_000_000_000_007])
+}
+
+test "a total is met inside the bounds, however wrong the path is" (drawn: List<(Int, F64)>) {
+  if drawn.is_empty() { return }
+  inside = drawn.map(((value, _)) => value)
+  path = drawn.map(((_, value)) => if value.is_finite() { value } else { 0.0 })
+  bounds = Bounds { floor: inside.min(), ceiling: inside.max() }
+  values = round_to_total(path, path.map(_ => 0.0), wide_sum(inside), bounds) else panic("refused")
+  expect wide_sum(values) == wide_sum(inside)
+  expect values.all(value => bounds.cut(value) == value)
+}

@@ -1,0 +1,53 @@
+// A floor and a ceiling, in whole numbers. All that has to be exact about them is decided here, and
+// not in floats.
+
+import ./span_fit { Limits }
+
+// A value may equal either bound.
+pub data Bounds { floor: Int? = none, ceiling: Int? = none }
+  where not (floor is some(least) and ceiling is some(most) and least > most)
+
+pub spec fn Bounds.allow(self, value: Int) -> Bool { @allow_sum(value, 1) }
+
+pub spec fn Bounds.allow_all(self, values: [Int]) -> Bool {
+  every value in values { @allow(value) }
+}
+
+// Whether this many values inside the bounds can add up to `sum`.
+pub spec fn Bounds.allow_sum(self, sum: Int, count: Int) -> Bool {
+  (if @floor is some(least) { least * count <= sum })
+    and (if @ceiling is some(most) { sum <= most * count })
+}
+
+// Returns the nearest number inside the bounds, or none if that doesn't fit in an Int.
+pub fn Bounds.cut(self, number: i128) -> Int? {
+  claim if result is some(value) { @allow(value) }
+
+  if @floor is some(least) and number < least { return least }
+  if @ceiling is some(most) and number > most { return most }
+  Int.of(number)
+}
+
+// The same, for a float that's whole. Returns none for a NaN.
+pub fn Bounds.cut_whole(self, whole: F64) -> Int? {
+  claim if result is some(value) { @allow(value) }
+
+  if whole.to_int() is some(number) { return @cut(number) }
+  if whole > 0.0 { @ceiling } else if whole < 0.0 { @floor } else { none }
+}
+
+// Returns the bounds as floats. One that no float equals is moved outward, so a total that's within
+// reach stays so, and a value that's held at a limit is then cut to just the bound.
+pub fn Bounds.limits(self) -> Limits {
+  Limits {
+    low: @floor.map(least => float_toward(least, -F64.infinity())) else -F64.infinity(),
+    high: @ceiling.map(most => float_toward(most, F64.infinity())) else F64.infinity(),
+  }
+}
+
+fn float_toward(number: Int, side: F64) -> F64 {
+  nearest = F64(number)
+  back = nearest.to_int().map(whole => i128(whole)) else i128(Int.max_value()) + 1
+  falls_short = if side > 0.0 { back < number } else { back > number }
+  if falls_short { nearest.nextafter(side) } else { nearest }
+}
