@@ -11,7 +11,37 @@ import ./span_fit { Estimate, Fit, Limits, Response, Step, noise }
 import ./tridiagonal { Row }
 
 // Limits on every value from this step on.
-pub data Corridor { start: Size, limits: Limits }
+pub data Corridor { start: Size = 0, limits: Limits = span_fit.unlimited }
+
+// Whether a value in the spans is outside the corridor by more than float error, or has overflowed.
+pub fn Corridor.is_left_by(self, path: FloatPath, spans: [Span]) -> Bool {
+  proved require smoothing.fit_in(spans, path.values.size)
+
+  if @limits == span_fit.unlimited { return false }
+  for step in @start..(spans.last()?.end else 0) {
+    (value, error) = (path.values[step], path.errors[step])
+    if not (error.is_finite() and @limits.low - error <= value <= @limits.high + error) {
+      return true
+    }
+  }
+
+  false
+}
+
+// Cuts each value after the spans to the limit that it passes, if any.
+pub fn Corridor.cut(self, take path: FloatPath, spans: [Span]) -> FloatPath {
+  claim result.values.size == path.values.size
+
+  for step in (spans.last()?.end else 0)..path.values.size {
+    value = path.values[step]
+    if value < @limits.low or value > @limits.high {
+      path.values[step] = if value < @limits.low { @limits.low } else { @limits.high }
+      path.errors[step] = 0.0
+    }
+  }
+
+  path
+}
 
 // The search ends by itself, in a few rounds. But where floats have lost the path's shape, their
 // errors can keep it going. Every round's path meets the totals inside the limits.

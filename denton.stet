@@ -8,6 +8,8 @@ pub module
 
 must not panic
 
+import ./bounded { Corridor }
+import ./bounds { Bounds }
 import ./rounding
 import ./smoothing { FloatPath, Span }
 import ./steady { Guide }
@@ -70,6 +72,11 @@ pub type Refusal =
   // Every step of this period is frozen, and the values don't add up to its total.
   | contradicted(period: Int, total: Int, frozen_sum: i128)
   | out_of_range
+  | floor_above_ceiling(floor: Int, ceiling: Int)
+  // The period's frozen values, with a bound for each of its other steps, put its total out of
+  // reach.
+  | below_floor(period: Int, total: Int, least: i128)
+  | above_ceiling(period: Int, total: Int, most: i128)
 
 Refusal is Shown {
   fn text(self) -> Text {
@@ -86,6 +93,12 @@ Refusal is Shown {
       :contradicted(period, total, frozen_sum) =>
         "period {period} has a total of {total}, but its frozen values add up to {frozen_sum}"
       :out_of_range => "the series needs a number that's too large to represent"
+      :floor_above_ceiling(floor, ceiling) =>
+        "the floor of {floor} is above the ceiling of {ceiling}"
+      :below_floor(period, total, least) =>
+        "period {period} has a total of {total}, but the floor makes it at least {least}"
+      :above_ceiling(period, total, most) =>
+        "period {period} has a total of {total}, but the ceiling makes it at most {most}"
     }
   }
 }
@@ -100,12 +113,17 @@ Refusal is Shown {
 //
 // `unfinished` is the number of steps after the last period, which have no total yet. They keep the
 // latest ratio to the indicator, or the latest difference from it.
+//
+// No value that isn't frozen is below `floor` or above `ceiling`. The benchmarked values are the
+// best that those allow, and a provisional one is cut to the bound that it would pass.
 pub fn spread(
   periods: [Period],
   indicator: [F64]? = none,
   adjustment: Adjustment = :proportional,
   frozen: [Int] = [],
   unfinished: Int = 0,
+  floor: Int? = none,
+  ceiling: Int? = none,
 ) -> Series fails Refusal {
   claim if succeeds {
     result.values.size == result.statuses.size == steps_in(periods) + unfinished
@@ -113,6 +131,10 @@ pub fn spread(
 
   claim if succeeds { meets_totals(result.values, periods) }
   claim if succeeds { begins_with(result.values, frozen) }
+  claim if succeeds {
+    every value in result.values[frozen.size..] { is_between(value, floor, ceiling) }
+  }
+
   claim if succeeds { is_called_for(result.method, indicator, adjustment) }
   claim if succeeds { none_contradicted(frozen, periods) }
   claim if succeeds {
@@ -122,14 +144,18 @@ pub fn spread(
     }
   }
 
-  // Input that makes sense is refused only for a contradiction, or for a number that's too large.
-  spec makes_sense = is_well_formed(periods, indicator, frozen, unfinished)
+  // Input that makes sense is refused only for a contradiction, for a total that's out of reach, or
+  // for a number that's too large.
+  spec makes_sense =
+    is_well_formed(periods, indicator, frozen, unfinished) and are_in_order(floor, ceiling)
   claim if succeeds { makes_sense }
   claim if makes_sense {
-    if none_contradicted(frozen, periods) {
+    if not none_contradicted(frozen, periods) {
+      fails :contradicted(_, _, _)
+    } else if all_in_reach(frozen, periods, floor, ceiling) {
       succeeds or fails :out_of_range
     } else {
-      fails :contradicted(_, _, _)
+      fails :below_floor(_, _, _) or fails :above_ceiling(_, _, _)
     }
   }
 
@@ -137,7 +163,11 @@ pub fn spread(
   claim if fails :out_of_range {
     size = steps_in(periods) + unfinished
     makes_sense
-      and not is_modest(find_path(periods, frozen, size, indicator, adjustment).0, periods, frozen)
+      and not is_modest(
+        find_path(periods, frozen, size, indicator, adjustment, Bounds { floor, ceiling }).0,
+        periods,
+        frozen,
+      )
   }
 
   claim if fails :contradicted(at, total, frozen_sum) {
@@ -148,8 +178,23 @@ pub fn spread(
       and none_contradicted(frozen, periods[..at])
   }
 
+  claim if fails :below_floor(at, total, least) {
+    is_first_out_of_reach(frozen, periods, floor, ceiling, at)
+      and total == periods[at].total
+      and floor is some(bound)
+      and total < least == sum_at_bound(frozen, periods, at, bound)
+  }
+
+  claim if fails :above_ceiling(at, total, most) {
+    is_first_out_of_reach(frozen, periods, floor, ceiling, at)
+      and total == periods[at].total
+      and ceiling is some(bound)
+      and total > most == sum_at_bound(frozen, periods, at, bound)
+  }
+
   // Malformed input is refused for a fault that it really has, at the first place that has it.
   claim if fails :contradicted(_, _, _) { makes_sense }
+  claim if fails :below_floor(_, _, _) or fails :above_ceiling(_, _, _) { makes_sense }
   claim if fails :empty_period(at) { is_first_empty(periods, at) }
   claim if fails :negative_unfinished { unfinished < 0 }
   claim if fails :too_many_steps {
@@ -172,17 +217,27 @@ pub fn spread(
     steps == steps_in(periods) + unfinished and count == frozen.size and count > steps
   }
 
+  claim if fails :floor_above_ceiling(least, most) {
+    floor == some(least) and ceiling == some(most) and least > most
+  }
+
   finished = count_steps(periods)
   if unfinished < 0 { fail :negative_unfinished }
   size = add_steps(finished, unfinished)
   if size > 0 and periods.is_empty() and frozen.is_empty() { fail :no_level }
   if indicator is some(readings) { check_indicator(readings, size) }
   if frozen.size > size { fail :too_many_frozen(size, frozen.size) }
-  check_frozen(frozen, periods)
+  if floor is some(least) and ceiling is some(most) and least > most {
+    fail :floor_above_ceiling(least, most)
+  }
 
-  (path, method) = find_path(periods, frozen, size, indicator, adjustment)
+  bounds = Bounds { floor, ceiling }
+  check_frozen(frozen, periods)
+  check_reach(frozen, periods, bounds)
+
+  (path, method) = find_path(periods, frozen, size, indicator, adjustment, bounds)
   Series {
-    values: round_path(path, periods, frozen),
+    values: round_path(path, periods, frozen, bounds),
     statuses: List.filled_by(size, step => status_at(step, frozen.size, finished)),
     method,
   }
@@ -239,6 +294,48 @@ fn check_frozen(frozen: [Int], periods: [Period]) fails Refusal {
     frozen_sum = rounding.wide_sum(frozen[start..start + period.length])
     if frozen_sum != period.total { fail :contradicted(at, period.total, frozen_sum) }
     start += period.length
+  }
+}
+
+fn check_reach(frozen: [Int], periods: [Period], bounds: Bounds) fails Refusal {
+  proved require none_empty(periods) and steps_in(periods) <= Size.max_items()
+  proved require none_contradicted(frozen, periods)
+  claim succeeds == all_in_reach(frozen, periods, bounds.floor, bounds.ceiling)
+  claim succeeds or fails :below_floor(_, _, _) or fails :above_ceiling(_, _, _)
+  claim if fails :below_floor(at, total, least) {
+    is_first_out_of_reach(frozen, periods, bounds.floor, bounds.ceiling, at)
+      and total == periods[at].total
+      and bounds.floor is some(bound)
+      and total < least == sum_at_bound(frozen, periods, at, bound)
+  }
+
+  claim if fails :above_ceiling(at, total, most) {
+    is_first_out_of_reach(frozen, periods, bounds.floor, bounds.ceiling, at)
+      and total == periods[at].total
+      and bounds.ceiling is some(bound)
+      and total > most == sum_at_bound(frozen, periods, at, bound)
+  }
+
+  if bounds == Bounds {} { return }
+  var start = 0
+  for at, Period { length, total } in periods {
+    invariant start == steps_in(periods[..at])
+    invariant all_in_reach(frozen, periods[..at], bounds.floor, bounds.ceiling)
+
+    own = frozen[min(start, frozen.size)..min(start + length, frozen.size)]
+    frozen_sum = rounding.wide_sum(own)
+    others = i128(length - own.size)
+    if bounds.floor is some(floor) {
+      least = frozen_sum + others * floor
+      if total < least { fail :below_floor(at, total, least) }
+    }
+
+    if bounds.ceiling is some(ceiling) {
+      most = frozen_sum + others * ceiling
+      if total > most { fail :above_ceiling(at, total, most) }
+    }
+
+    start += length
   }
 }
 
@@ -313,6 +410,7 @@ fn find_path(
   size: Size,
   indicator: [F64]?,
   adjustment: Adjustment,
+  bounds: Bounds,
 ) -> (FloatPath, Method) {
   proved require none_empty(periods)
     and max(frozen.size, steps_in(periods)) <= size <= Size.max_items()
@@ -323,9 +421,9 @@ fn find_path(
   claim (smoothing.additive_path called) == (result.1 is :additive | :additive_fallback(_))
 
   // No path carries on from a number that's 1 or more from the last published value.
-  claim before smoothing.even_path(spans, _) { starts_near(spans, frozen) }
-  claim before smoothing.additive_path(spans, _) { starts_near(spans, frozen) }
-  claim before smoothing.proportional_path(spans, readings, first_ratio) {
+  claim before smoothing.even_path(spans, _, _) { starts_near(spans, frozen) }
+  claim before smoothing.additive_path(spans, _, _) { starts_near(spans, frozen) }
+  claim before smoothing.proportional_path(spans, readings, first_ratio, _) {
     starts_near(spans, frozen)
       and if first_ratio is some(ratio) {
         0 < frozen.size <= readings.size
@@ -338,19 +436,23 @@ fn find_path(
   }
 
   guide = guide_of(periods, frozen)
+  corridor = Corridor { start: frozen.size, limits: bounds.limits() }
   readings = indicator else {
     value = guide.map(found => steady.even_value(found)) else none
-    return (smoothing.even_path(spans_of(periods, frozen, value), size), :no_indicator)
+    return (smoothing.even_path(spans_of(periods, frozen, value), size, corridor), :no_indicator)
   }
 
   method = method_for(readings, adjustment)
   if method is :proportional {
     ratio = guide.map(found => steady.ratio(found, readings)) else none
-    return (smoothing.proportional_path(spans_of(periods, frozen), readings, ratio), method)
+    return (
+      smoothing.proportional_path(spans_of(periods, frozen), readings, ratio, corridor),
+      method,
+    )
   }
 
   value = guide.map(found => steady.additive_value(found, readings)) else none
-  (smoothing.additive_path(spans_of(periods, frozen, value), readings), method)
+  (smoothing.additive_path(spans_of(periods, frozen, value), readings, corridor), method)
 }
 
 fn method_for(readings: [F64], adjustment: Adjustment) -> Method {
@@ -360,14 +462,19 @@ fn method_for(readings: [F64], adjustment: Adjustment) -> Method {
 }
 
 // Returns the frozen values, and then the rest of the path in whole numbers.
-fn round_path(path: FloatPath, periods: [Period], frozen: [Int]) -> List<Int> fails Refusal {
+fn round_path(path: FloatPath, periods: [Period], frozen: [Int], bounds: Bounds) -> List<Int>
+    fails Refusal {
   proved require none_empty(periods) and max(frozen.size, steps_in(periods)) <= path.values.size
   proved require none_contradicted(frozen, periods)
+  proved require all_in_reach(frozen, periods, bounds.floor, bounds.ceiling)
   claim if succeeds {
     result.size == path.values.size and meets_totals(result, periods)
   }
 
-  claim if succeeds { begins_with(result, frozen) }
+  claim if succeeds {
+    begins_with(result, frozen) and bounds.allow_all(result[frozen.size..])
+  }
+
   claim if is_modest(path, periods, frozen) { succeeds }
 
   var values = copy frozen, start = 0
@@ -375,6 +482,7 @@ fn round_path(path: FloatPath, periods: [Period], frozen: [Int]) -> List<Int> fa
   for at, period in periods {
     invariant start == steps_in(periods[..at]) and values.size == max(start, frozen.size)
     invariant begins_with(values, frozen) and meets_totals(values, periods[..at])
+    invariant bounds.allow_all(values[frozen.size..])
 
     end = start + period.length
     if end > values.size {
@@ -386,14 +494,15 @@ fn round_path(path: FloatPath, periods: [Period], frozen: [Int]) -> List<Int> fa
         prove values[start..] == frozen[min(start, frozen.size)..]
       }
 
-      rounded = rounding.round_to_total(path.values[first..end], path.errors[first..end], rest)
+      rounded =
+        rounding.round_to_total(path.values[first..end], path.errors[first..end], rest, bounds)
       values.append(rounded else fail :out_of_range)
     }
 
     start = end
   }
 
-  provisional = rounding.round(path.values[values.size..], path.errors[values.size..])
+  provisional = rounding.round(path.values[values.size..], path.errors[values.size..], bounds)
   values.append(provisional else fail :out_of_range)
   values
 }
@@ -452,6 +561,61 @@ pub spec fn none_contradicted(frozen: [Int], periods: [Period]) -> Bool {
   every at, period in periods {
     if period_sum(frozen, periods, at) is some(sum) { sum == period.total }
   }
+}
+
+pub spec fn are_in_order(floor: Int?, ceiling: Int?) -> Bool {
+  if floor is some(least) and ceiling is some(most) { least <= most }
+}
+
+pub spec fn is_between(value: Int, floor: Int?, ceiling: Int?) -> Bool {
+  (if floor is some(least) { least <= value }) and (if ceiling is some(most) { value <= most })
+}
+
+// What the period at `at` adds up to, if each of its steps that isn't frozen is at `bound`.
+pub spec fn sum_at_bound(frozen: [Int], periods: [Period], at: Int, bound: Int) -> Int {
+  require 0 <= at < periods.size
+
+  start = steps_in(periods[..at])
+  end = start + periods[at].length
+  if 0 <= start <= end {
+    own = frozen[min(start, frozen.size)..min(end, frozen.size)]
+    own.sum() + (periods[at].length - own.size) * bound
+  } else {
+    0
+  }
+}
+
+pub spec fn is_in_reach(
+  frozen: [Int],
+  periods: [Period],
+  floor: Int?,
+  ceiling: Int?,
+  at: Int,
+) -> Bool {
+  require 0 <= at < periods.size
+
+  (if floor is some(bound) {
+    sum_at_bound(frozen, periods, at, bound) <= periods[at].total
+  })
+    and (if ceiling is some(bound) {
+      periods[at].total <= sum_at_bound(frozen, periods, at, bound)
+    })
+}
+
+pub spec fn all_in_reach(frozen: [Int], periods: [Period], floor: Int?, ceiling: Int?) -> Bool {
+  every at in 0..periods.size { is_in_reach(frozen, periods, floor, ceiling, at) }
+}
+
+pub spec fn is_first_out_of_reach(
+  frozen: [Int],
+  periods: [Period],
+  floor: Int?,
+  ceiling: Int?,
+  at: Int,
+) -> Bool {
+  0 <= at < periods.size
+    and not is_in_reach(frozen, periods, floor, ceiling, at)
+    and all_in_reach(frozen, periods[..at], floor, ceiling)
 }
 
 pub spec fn begins_with(values: [Int], first: [Int]) -> Bool {

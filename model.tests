@@ -313,6 +313,7 @@ test "the model keeps inside a band, in a case that was worked by hand" {
   from_zero = Band { start: 0, end: 4, floor: 0, ceiling: none }
   expect exact_path_within(from_zero, constraints, [1.0; 4], [0.0; 4]).floats()
     == [0.0, 0.0, 4.8, 7.2]
-  expect exact_path_within(Band { ..from_zero, ceiling: 7 }, constraints, [1.0; 4], [0.0; 4]).floats()
+  expect exact_path_within(Band { ..from_zero, ceiling: 7 }, constraints, [1.0; 4], [0.0; 4])
+      .floats()
     == [0.0, 0.0, 5.0, 7.0]
 }

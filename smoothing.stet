@@ -7,10 +7,14 @@
 // changes that give every difference are a combination of the hats. Only neighboring hats overlap,
 // so their heights come from a tridiagonal system. Each hat has its peak to itself, which keeps
 // that system well conditioned whatever the weights are.
+//
+// If that path leaves the corridor, bounded.stet finds the best one that doesn't.
 
 import math
+import ./bounded { Corridor }
 import ./float_error
 import ./running_sum { RunningSum }
+import ./span_fit
 import ./steady { Ratio }
 import ./tridiagonal { Row }
 
@@ -32,6 +36,7 @@ pub fn proportional_path(
   take spans: List<Span>,
   indicator: [F64],
   first_ratio: Ratio? = none,
+  corridor: Corridor = Corridor {},
 ) -> FloatPath {
   proved require if first_ratio is not none {
     spans.size > 0 and spans[0].end == spans[0].start + 1
@@ -41,24 +46,52 @@ pub fn proportional_path(
   proved require every value in indicator { value > 0.0 }
   claim result.values.size == indicator.size
 
-  // The indicator's scale doesn't affect the answer, so it's removed before it can overflow a sum.
   first = copy spans.first() else return even_path(spans, indicator.size)
-  largest = indicator[first.start..].max() else never
+  weights = weights_for(edit spans, indicator, indicator[first.start..], first_ratio)
+  var path = weighted_path(spans, spans, List.filled(spans.size, 0.0), weights)
+  if corridor.is_left_by(path, spans) {
+    // A later reading may be huge, since its value is cut, so it mustn't set the scale. A weight
+    // that underflows is kept positive, since a limit has to be divided by it.
+    finished = indicator[first.start..spans[spans.size - 1].end]
+    steps = weights_for(edit spans, indicator, finished, first_ratio)
+      .map(weight => span_fit.Step { weight: max(weight, 5e-324), offset: 0.0 })
+    path = bounded.best_path(spans, steps, List.filled(spans.size, 0.0), corridor)
+  }
+
+  if first_ratio is not none { path.values[first.start] = first.total }
+  corridor.cut(path, spans)
+}
+
+// Returns the indicator as weights, of which `sample`'s largest is about 1, and sets the first span
+// to give `first_ratio`. The scale doesn't affect the answer, but it could overflow a sum.
+fn weights_for(
+  edit spans: [Span],
+  indicator: [F64],
+  sample: [F64],
+  first_ratio: Ratio?,
+) -> List<F64> {
+  proved require not spans.is_empty() and fit_in(spans, indicator.size) and not sample.is_empty()
+  claim result.size == indicator.size
+  claim every at, span in old spans { spans[at].start == span.start and spans[at].end == span.end }
+
+  largest = sample.max() else never
   (_, exponent) = largest.frexp()
   var weights = indicator.map(value => value.ldexp(-exponent))
   if first_ratio is some(ratio) {
     // Only the step's ratio reaches its neighbors, so it's given a weight that can't be too tiny.
-    weights[first.start] = 1.0
+    weights[spans[0].start] = 1.0
     spans[0].total = ratio.value.ldexp(exponent - ratio.power)
   }
 
-  var path = weighted_path(spans, spans, List.filled(spans.size, 0.0), weights)
-  if first_ratio is not none { path.values[first.start] = first.total }
-  path
+  weights
 }
 
 // Returns the path whose difference from the indicator changes least.
-pub fn additive_path(spans: [Span], indicator: [F64]) -> FloatPath {
+pub fn additive_path(
+  spans: [Span],
+  indicator: [F64],
+  corridor: Corridor = Corridor {},
+) -> FloatPath {
   proved require fit_in(spans, indicator.size)
   claim result.values.size == indicator.size
 
@@ -93,15 +126,27 @@ pub fn additive_path(spans: [Span], indicator: [F64]) -> FloatPath {
     path.errors[at] += 2.0 * F64.epsilon() * movement.abs()
   }
 
-  path
+  if corridor.is_left_by(path, spans) {
+    steps = movements.map(movement => span_fit.Step { weight: 1.0, offset: movement })
+    path = bounded.best_path(spans, steps, rises, corridor)
+  }
+
+  corridor.cut(path, spans)
 }
 
 // Returns the path that itself changes least.
-pub fn even_path(spans: [Span], size: Size) -> FloatPath {
+pub fn even_path(spans: [Span], size: Size, corridor: Corridor = Corridor {}) -> FloatPath {
   proved require fit_in(spans, size)
   claim result.values.size == size
 
-  weighted_path(spans, spans, List.filled(spans.size, 0.0), List.filled(size, 1.0))
+  rises = List.filled(spans.size, 0.0)
+  var path = weighted_path(spans, spans, rises, List.filled(size, 1.0))
+  if corridor.is_left_by(path, spans) {
+    steps = List.filled(size, span_fit.Step { weight: 1.0, offset: 0.0 })
+    path = bounded.best_path(spans, steps, rises, corridor)
+  }
+
+  corridor.cut(path, spans)
 }
 
 // `gross` is the same spans, each with the size of all that its total was worked out from. A span's
