@@ -1,7 +1,7 @@
 // Gives the exact model the arguments that `spread` takes.
 
 import denton { Adjustment, Period }
-import ../model { Constraint, ExactPath }
+import ../model { Band, Constraint, ExactPath }
 
 pub fn totals_of(periods: [Period]) -> List<Constraint> {
   var totals = List<Constraint>(), start = 0
@@ -26,7 +26,30 @@ pub fn exact_path(
   path
 }
 
-// The same, by the textbook's equations. The readings have to be whole numbers.
+// The same, with its benchmarked steps inside the bounds, and its provisional ones cut to them.
+pub fn exact_path_within(
+  periods: [Period],
+  readings: [F64],
+  adjustment: Adjustment,
+  frozen: [Int],
+  floor: Int?,
+  ceiling: Int?,
+) -> ExactPath {
+  (weights, offsets) = weights_and_offsets(readings, adjustment)
+  constraints = constraints_of(periods, frozen, weights, offsets)
+  end = max(frozen.size, periods.sum(period => period.length))
+  band = Band { start: frozen.size, end, floor, ceiling }
+  var path = model.exact_path_within(band, constraints, weights, offsets)
+  for at in end..readings.size {
+    bound = Band { ..band, end: readings.size }.passed_by(path, at) else continue
+    path.numerators[at] = path.denominator.mul_int(bound)
+  }
+
+  for at, value in frozen { path.numerators[at] = path.denominator.mul_int(value) }
+  path
+}
+
+// The same as `exact_path`, by the textbook's equations. The readings have to be whole numbers.
 pub fn best_path(
   periods: [Period],
   readings: [F64],
