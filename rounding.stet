@@ -49,28 +49,45 @@ pub fn round_to_total(
   var rounded = carry_fractions(path, errors)
   rounded[largest] = 0.0
   var values = try to_ints(rounded, bounds)
-  prove if gross(path) <= safe_size { magnitude(values.sum()) <= 2 * gross(path) + 4 * path.size }
+  values[largest] = 0
 
-  var missing = try total.checked_sub(wide_sum(values))
-  missing = try give(edit values, largest, missing, bounds)
-  if missing == 0 { return values }
+  // One bound moves values only away from the side where they could overflow.
+  spec most = 2 * gross(path) + 4 * path.size
+  prove if gross(path) <= safe_size and bounds.ceiling is none { values.sum() >= -most }
+  prove if gross(path) <= safe_size and bounds.floor is none { values.sum() <= most }
 
-  // What a bound stops it from taking goes to the next largest.
-  for at in List.filled_by(path.size, at => at).sorted_by(at => -path[at].abs()) {
-    missing = try give(edit values, at, missing, bounds)
-  }
-
+  wanted = try total.checked_sub(wide_sum(values))
+  values[largest] = try bounds.cut(wanted)
+  if wanted != values[largest] { pass_on(edit values, path, total, bounds) }
   values
 }
 
-// Adds as much of `amount` to one value as the bounds allow, and returns the rest. Returns none if
-// the value doesn't fit in an Int.
-fn give(edit values: List<Int>, at: Size, amount: i128, bounds: Bounds) -> i128? {
-  proved require at < values.size
+// Makes the values add up to the total, when a bound has stopped the largest from doing so. Each
+// takes what it can of the difference, in order of its size on the path.
+fn pass_on(edit values: List<Int>, path: [F64], total: i128, bounds: Bounds) {
+  proved require values.size == path.size
+  proved require bounds.allow_all(values) and bounds.allow_sum(total, values.size)
+  proved require if values.sum() < total { bounds.ceiling is not none }
+  proved require if values.sum() > total { bounds.floor is not none }
+  claim values.size == path.size and values.sum() == total and bounds.allow_all(values)
 
-  wanted = try amount.checked_add(values[at])
-  values[at] = try bounds.cut(wanted)
-  wanted.checked_sub(values[at])
+  var sum = wide_sum(values)
+  bound = (if sum < total { bounds.ceiling } else { bounds.floor }) else return
+  order = List.filled_by(path.size, at => at).sorted_by(at => -path[at].abs())
+  for done, at in order {
+    invariant values.size == path.size and sum == values.sum() and bounds.allow_all(values)
+    invariant if (old values).sum() < total { sum <= total } else { sum >= total }
+    invariant every step in order[..done] { values[step] == bound }
+
+    others = sum - values[at]
+    if (if sum < total { others + bound >= total } else { others + bound <= total }) {
+      values[at] = Int(total - others)
+      return
+    }
+
+    values[at] = bound
+    sum = others + bound
+  }
 }
 
 // Adds up Ints in a type that their sum can't overflow.

@@ -47,13 +47,14 @@ pub fn proportional_path(
   claim result.values.size == indicator.size
 
   first = copy spans.first() else return even_path(spans, indicator.size)
-  weights = weights_for(edit spans, indicator, indicator[first.start..], first_ratio)
+  largest = indicator[first.start..].max() else never
+  weights = weights_for(edit spans, indicator, largest, first_ratio)
   var path = weighted_path(spans, spans, List.filled(spans.size, 0.0), weights)
   if corridor.is_left_by(path, spans) {
     // A later reading may be huge, since its value is cut, so it mustn't set the scale. A weight
     // that underflows is kept positive, since a limit has to be divided by it.
-    finished = indicator[first.start..spans[spans.size - 1].end]
-    steps = weights_for(edit spans, indicator, finished, first_ratio)
+    peaks = spans.map(span => indicator[span.start..span.end].max() else never)
+    steps = weights_for(edit spans, indicator, peaks.max() else never, first_ratio)
       .map(weight => span_fit.Step { weight: max(weight, 5e-324), offset: 0.0 })
     path = bounded.best_path(spans, steps, List.filled(spans.size, 0.0), corridor)
   }
@@ -62,19 +63,18 @@ pub fn proportional_path(
   corridor.cut(path, spans)
 }
 
-// Returns the indicator as weights, of which `sample`'s largest is about 1, and sets the first span
+// Returns the indicator as weights, scaled so that `largest` is about 1, and sets the first span
 // to give `first_ratio`. The scale doesn't affect the answer, but it could overflow a sum.
 fn weights_for(
   edit spans: [Span],
   indicator: [F64],
-  sample: [F64],
+  largest: F64,
   first_ratio: Ratio?,
 ) -> List<F64> {
-  proved require not spans.is_empty() and fit_in(spans, indicator.size) and not sample.is_empty()
+  proved require not spans.is_empty() and fit_in(spans, indicator.size)
   claim result.size == indicator.size
-  claim every at, span in old spans { spans[at].start == span.start and spans[at].end == span.end }
+  claim spans.size == (old spans).size and fit_in(spans, indicator.size)
 
-  largest = sample.max() else never
   (_, exponent) = largest.frexp()
   var weights = indicator.map(value => value.ldexp(-exponent))
   if first_ratio is some(ratio) {
