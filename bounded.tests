@@ -125,3 +125,22 @@ test "no move within a span makes a long path smoother" (seed: Int) {
     expect best_fall <= cheapest_rise + tolerance
   }
 }
+
+// A shut period's steps are all at the floor, so the model only needs the first of them.
+test "a year of hours beside a shut one is as accurate as its estimate says" {
+  hours = 8760
+  pattern: List<F64> = each([1.0], [0.1], [0.7, 1.1, 12.7])
+  open = Constraint { start: 0, end: hours, total: 1_000_000_007 }
+  drawn = Case {
+    band: Band { start: 0, end: 2 * hours, floor: 0, ceiling: none },
+    constraints: [open, Constraint { start: hours, end: 2 * hours, total: 0 }],
+    weights: List.filled_by(2 * hours, step => pattern[step % pattern.size]),
+    offsets: List.filled(2 * hours, 0.0),
+  }
+
+  first_shut = Constraint { start: hours, end: hours + 1, total: 0 }
+  drawn.expect_close(
+    drawn.path(),
+    model.exact_path([open, first_shut], drawn.weights, drawn.offsets),
+  )
+}
