@@ -112,8 +112,6 @@ fn Problem.best_knots(self) -> List<Estimate> {
   knots = List.filled(@spans.size + 1, 0.0)
   var guess = Guess { knots, responses: List.filled_by(@spans.size, at => @response(at, knots)) }
   for _ in 0..max_rounds {
-    invariant guess.responses.size == @spans.size
-
     rows = guess.equations()
     if rows.all(row => row.target == 0.0) { break }
     guess = @improved(guess, tridiagonal.solve(rows))
@@ -135,8 +133,6 @@ fn Problem.improved(self, from: Guess, take move: List<F64>) -> Guess {
   claim result.responses.size == @spans.size
 
   loop {
-    invariant move.size == @spans.size + 1
-
     knots = List.filled_by(move.size, at => from.knots[at] + move[at])
     responses = List.filled_by(@spans.size, at => {
       is_unmoved = knots[at] == from.knots[at] and knots[at + 1] == from.knots[at + 1]

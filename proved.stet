@@ -82,9 +82,6 @@ pub proof fn no_possible_total_is_refused(
     start = denton.steps_in(periods[..at])
     end = start + periods[at].length
     split = min(max(start, frozen.size), end)
-    prove 0 <= start <= end <= values.size and values[start..end].sum() == periods[at].total
-    prove values[start..split] == frozen[min(start, frozen.size)..min(end, frozen.size)]
-    prove values[start..end] == values[start..split] + values[split..end]
     sum_is_between(values[split..end], floor, ceiling)
   }
 }

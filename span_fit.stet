@@ -42,8 +42,6 @@ pub fn best(steps: [Step], total: F64, limits: Limits, left: Estimate, right: Es
 
   var holds = List<F64?>.filled(steps.size, none)
   loop {
-    invariant holds.size == steps.size
-
     (ratios, response) = solve(steps, holds, total, left, right)
     if hold_more(edit holds, steps, ratios, total, limits) { continue }
     values = List.filled_by(steps.size, at => {
