@@ -1,5 +1,5 @@
 # denton
-A Stet package that turns coarse totals, such as bills or quarterly accounts, into a smooth daily or monthly series of whole numbers. It uses Denton benchmarking (first differences, with Cholette's free start) to follow an optional indicator with no jumps at the boundaries, and then rounds within each period.
+A Stet package that turns coarse totals, such as bills or quarterly accounts, into a smooth daily or monthly series of whole numbers. It uses Denton benchmarking (first differences, with Cholette's free start) to follow an optional indicator with no jumps at the boundaries, and then rounds within each period. It can keep the series between a floor and a ceiling.
 
 Add it to a project with `stet add PATH/TO/THIS/FOLDER local/denton`.
 
@@ -38,9 +38,10 @@ Time is counted in steps, such as days or months, from 0 at the start of the fir
 | `adjustment` | `:proportional` | `:proportional` preserves the indicator's rates of growth. `:additive` preserves its rises and falls. |
 | `frozen` | `[]` | The values that have been published, from step 0 on. They may end partway through a period. |
 | `unfinished` | 0 | The number of steps after the last period. They keep the latest ratio to the indicator, or the latest difference from it. |
+| `floor`, `ceiling` | none | The least and the most that a value may be, unless it's frozen. Each is one whole number, of either sign. They may be equal. |
 
 ## What comes back
-- `values` has an Int for each step. **Values can be negative,** even if every input is positive, where a very small total sits beside a large one, or beside a period whose readings are tiny for its total. So don't replace an indicator's zeros with tiny numbers to avoid a fallback.
+- `values` has an Int for each step. **With no floor, values can be negative,** even if every input is positive, where a very small total sits beside a large one, or beside a period whose readings are tiny for its total. So don't replace an indicator's zeros with tiny numbers to avoid a fallback.
 - `statuses` says whether each is `:frozen`, `:benchmarked` or `:provisional`. Later totals can reshape benchmarked values, so once you've published `firm_values()`, which leaves out the provisional ones, pass them as `frozen`.
 - `method` is `:no_indicator`, `:proportional`, `:additive` or `:additive_fallback(step)`. The last means that the indicator is zero or negative at that step, so additive adjustment was used for the whole series. **Additive adjustment takes the indicator to be in the totals' units,** so scale one that may fall back.
 
@@ -49,13 +50,45 @@ Or it fails with a `Refusal`, which prints as a sentence:
 | Refusal | Cause |
 |-|-|
 | `:contradicted(period, total, frozen_sum)` | The period is wholly frozen, and adds up to something other than its total. |
+| `:below_floor(period, total, least)`, `:above_ceiling(period, total, most)` | The bound puts the period's total out of reach. The limit is its frozen values, plus the bound for each of its other steps. |
+| `:floor_above_ceiling(floor, ceiling)` | No value could be inside the bounds. |
 | `:empty_period(period)`, `:negative_unfinished`, `:too_many_steps` | A length is impossible. |
 | `:indicator_size(expected, found)`, `:too_many_frozen(steps, frozen)` | A list doesn't fit the series. |
 | `:indicator_not_finite(step)` | The indicator has a NaN or an infinity. |
 | `:no_level` | There's an unfinished period, with no total or frozen value before it. |
 | `:out_of_range` | A value doesn't fit in an Int, as far as floats can tell (see Accuracy). |
 
-Time and memory are linear. Ten million steps in 30-step periods take about half a second. Nothing limits the number of steps but memory, so check lengths that come from strangers.
+Malformed input is reported first, then the first contradiction, and then the first total that's out of reach.
+
+Time and memory are linear. Ten million steps in 30-step periods take about half a second. Where bounds hold steps back, a million steps in such periods take about a second, and ten years of hours about a fifth of one. Longer periods then take somewhat longer for each step. Nothing limits the number of steps but memory, so check lengths that come from strangers.
+
+## A floor and a ceiling
+Gas can't be un-burned, so give it a floor of zero:
+
+```stet
+import local/denton { Period }
+
+fn main() {
+  // The site was shut for the second of these.
+  bills = [400, 0, 400].map(total => Period { length: 4, total })
+  Console.print("{denton.spread(bills).values}")
+  Console.print("{denton.spread(bills, floor: 0).values}")
+}
+```
+```text
+[129, 118, 94, 59, 12, -12, -12, 12, 59, 94, 118, 129]
+[133, 120, 94, 53, 0, 0, 0, 0, 53, 94, 120, 133]
+```
+Bounds work with every method, and never change which is used. A value may equal a bound.
+- **Benchmarked steps** follow the best of all the paths that meet the totals inside the bounds. So a bound reshapes the neighboring periods too, and a step that was outside it needn't end up on it. A path that's inside the bounds already is left as it is.
+- **Provisional steps** keep the latest ratio or difference, from the last step before them as the bounds left it, unrounded. Each that would pass a bound is cut to it before rounding, which changes no other step's unrounded value.
+- **Frozen values** may be outside the bounds, and come back unchanged. The steady value (see below) takes no notice of the bounds either.
+
+They have limits:
+- **A floor above a tiny reading's natural value raises its ratio, which the path then follows.** Take a week's total of 500, with readings of 1 on weekdays and 0.001 at the weekend. A floor of 0 gives 100 100 100 100 100 0 0. A floor of 1 gives 1 1 1 81 414 1 1, and provisional weekdays of 1000.
+- **Where a bound holds a benchmarked step back, publishing can change later figures,** even if the totals keep one ratio.
+- **The bounds are the same for every step.** They can't follow a capacity that changes.
+- **Publishing part of a period can put its total out of reach.** With 60 60 frozen and a floor of 0, a total of 100 is refused, where with no floor the other steps would share -20.
 
 ## Carrying on from frozen values
 The last frozen value was rounded, so the package guesses what it was before, by one rule for every method:
@@ -64,7 +97,7 @@ The last frozen value was rounded, so the package guesses what it was before, by
 3. If the steady value is less than 1 from the published value, the series carries on from the steady value, in benchmarked and provisional steps alike.
 4. Otherwise, or if there's no period, it carries on from the published value. A gap that floats can't tell from exactly 1 counts as 1.
 
-Take weekly totals of 500, with readings of 1 on weekdays and 0.001 at weekends. Once 100 100 100 100 100 0 0 is published, the series carries on from Sunday's steady value of about 0.1, and the next week is the same again. In general, where all the totals keep one ratio to the indicator (or one difference, with additive adjustment), publishing up to the end of a period changes no later figure, apart from float error (see Accuracy).
+Take weekly totals of 500, with readings of 1 on weekdays and 0.001 at weekends. Once 100 100 100 100 100 0 0 is published, the series carries on from Sunday's steady value of about 0.1, and the next week is the same again. In general, where all the totals keep one ratio to the indicator (or one difference, with additive adjustment), and no bound holds a benchmarked step back, publishing up to the end of a period changes no later figure, apart from float error (see Accuracy).
 
 The frozen values come back unchanged. Totals and contradictions go by them, so a partly frozen period leaves exactly the rest of its total to its other steps. Rounding starts afresh after them.
 
@@ -75,30 +108,34 @@ The rule has limits:
 - **A guide period whose readings are all tiny for its total has a huge ratio,** which is carried on even from a published 0. As with nothing frozen, that can give huge values or `:out_of_range`.
 
 ## Accuracy
-The totals are exact at any size. The path is found in floats, so its error is about 1 part in 10¹³ of the values' sum, or of the sum of an additive indicator's movements if that's larger.
+The totals, the bounds and the refusals for them are exact at any size. The path is found in floats, so its error is about 1 part in 10¹³ of the values' sum, or of the sum of an additive indicator's movements if that's larger.
 - **Ties.** A running sum that's within its estimated float error of a half, and at most 1/16 from it, is rounded as a tie, so its unit goes to the later step. A level period comes out just as exact fractions would give it, while its total times its length is under 10¹⁴. The estimate grows with the square root of a period's length, and passes 1 part in 10¹³ at about 10,000 steps.
 - **Publishing.** With values of about 10¹⁰ or more, a running sum can be so near a tie that it's rounded one way before publishing and the other way after, which moves a unit. From about 10¹⁵, floats can't tell a gap from 1, so the series carries on from the published value, or past 2⁵³ from the float that's nearest to it.
 - **A very wide indicator** isn't refused for its width. The error of a proportional path can be as many times larger as the largest reading is than the smallest, from the last frozen step on. An indicator that spans about 15 orders of magnitude can lose the shape within a period, where huge pulls cancel out. Beyond that, or with an additive range over 10³⁰, the error alone can cause `:out_of_range`. That's rare, until floats overflow at nearly 300 orders.
+- **Bounds.** The path inside them is found by a search, which takes about ten rounds or fewer. An indicator that spans more than about 15 orders of magnitude loses the shape more often there, above all with a floor that raises a tiny reading's ratio. The search then stops after 200 rounds at most, and the values still meet the totals and the bounds. A path that passes a bound by no more than its estimated float error counts as inside it, and rounding brings it in.
 
 ## What's proved
 For every input:
 - The series has a value for each step, and each period's values add up exactly to its total. So all that's before the unfinished period adds up to all of the totals.
 - The series begins with the frozen values, unchanged.
+- Every other value is within the floor and the ceiling. Rounding enforces that on every call, whatever path the floats gave.
+- Input that's well formed and has no contradiction is refused for the bounds exactly when a total is beyond its period's frozen values plus a bound for each of its other steps. The refusal gives the first such period, with its true figures. If any whole numbers inside the bounds meet the totals, there's no such refusal.
 - The number that the solver is given to carry on from is less than 1 from the last frozen value, as floats measure it. A steady value is checked for that on every call. That it's the right steady value, and that the path then follows it, is only tested.
 - A total is refused if its period is wholly frozen and adds up to something else, and a `:contradicted` refusal gives the first period that does, with its true figures.
 - Proportional adjustment is used exactly when it's asked for and the indicator is positive throughout. A fallback is reported, with the first step that caused it. That the values then follow the reported method is only tested.
 - Exactly the values that were passed as frozen are marked frozen, and exactly the unfinished period's other values are marked provisional. `firm_values()` returns all but the provisional ones.
-- Malformed input is refused, ahead of any contradiction, for a fault that it really has and with its true figures. `:empty_period` and `:indicator_not_finite` name the first place with that fault.
-- Input that's well formed and has no contradiction is never refused, except as `:out_of_range`. That takes a NaN in the unrounded path, or else that path, the frozen values and the largest total adding up to over 4 × 10¹⁸ without their signs. This is about the path that the floats gave. That they give the right one is only tested.
+- Malformed input, which includes a floor above the ceiling, is refused ahead of any contradiction, for a fault that it really has and with its true figures. `:empty_period` and `:indicator_not_finite` name the first place with that fault.
+- Input that's well formed, with no contradiction and no total out of reach, is never refused, except as `:out_of_range`. That takes a NaN in the unrounded path, or else that path, the frozen values and the largest total adding up to over 4 × 10¹⁸ without their signs. This is about the path that the floats gave. That they give the right one is only tested.
 - No input causes a panic, short of running out of memory.
 
 ## What's only tested
 These are compared with an exact solution of the textbook equations, in big integers.
 - That the path is the best one: on generated series of up to 12 steps, and of 3 to 8 uneven periods from a week to a year of days, by each method. Longer series are checked against known answers.
+- That the path is the best one inside the bounds, and that provisional steps are cut to them: on generated series of up to 3 periods of 5 steps, ties included. The solver alone is compared on periods of up to 31 steps, and in floats it's checked on periods of up to 2,000 that no move between two steps improves the path.
 - That the path carries on from the steady value just when the rule says so, with any number of steps frozen.
 - That rounding leaves each value within 1 of that path, and each running sum within a half, apart from float error.
 - That a tied unit goes to the later step. That relies on the estimate of float error covering the real one, which is tested on periods of up to 366 steps, with indicators that span up to 12 orders of magnitude, and on periods of up to 35,040 steps whose readings repeat.
 - That one huge reading leaves each period as accurate as the size of its own values allows.
 - That a series whose exact values fit in Ints isn't refused as `:out_of_range`, short of the limits under Accuracy. It's tried near an Int's limit, on extreme numbers, and on a fixed sample of very wide indicators.
 
-It's also only tested that a refund is spread as the charge was, that publishing changes no later figure where the totals keep one ratio or difference, that values and readings before the guide period shape nothing, that extreme readings in frozen history don't get an ordinary series refused, that the unfinished period's readings change no firm value except by a fallback, and that refusals and methods print the right words.
+It's also only tested that bounds which the path is inside change no firm value, that a series between two bounds isn't refused as `:out_of_range` (with readings that span up to 76 orders of magnitude), that a refund is spread as the charge was, that publishing changes no later figure where the totals keep one ratio or difference, that values and readings before the guide period shape nothing, that extreme readings in frozen history don't get an ordinary series refused, that the unfinished period's readings change no firm value except by a fallback, and that refusals and methods print the right words.
