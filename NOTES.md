@@ -1,7 +1,7 @@
 # Notes
 
 ## Open questions about the spec
-None.
+- **What should a provisional value be when its nearest multiple of the grain is outside the floor or the ceiling?** The grain's ticket asks for the nearest multiple and doesn't mention bounds, but rule 6 has to hold. For now it becomes the nearest multiple inside them, so it's still round. With a grain of 10, 25 under a ceiling of 25 becomes 20, and 3 over a floor of 1 becomes 10. If they have no multiple between them, it stays as it is. Cutting it to the bound instead would move it less, but a value such as 2468 would look measured again.
 
 ## Rules that must always hold
 1. The fine values in each period add up exactly to its total.
@@ -14,8 +14,10 @@ None.
 8. Apart from rounding, no other series that meets my totals, with its benchmarked steps inside my bounds, follows my indicator's movements better.
 9. Where all my totals keep one ratio to the indicator, and no bound holds a benchmarked step back, publishing up to the end of a period changes none of the later figures. With additive adjustment or a fallback, that's one difference.
 10. The series never carries on from a number that's 1 or more from my last published value.
+11. The grain changes no benchmarked value, no status, and not the method that's reported.
+12. No value moves by as much as a whole grain from the one that I'd get without it.
 
-Floats limit the last three, as README.md says under Accuracy.
+Floats limit rules 8 to 10, as README.md says under Accuracy.
 
 ## Other rules
 - With no floor, values may be negative, even if every input is positive. Totals of 300 and 30 over 3 steps each, with readings of 10 and then 0.1, give -89 52 337 8 10 12.
@@ -32,7 +34,10 @@ Floats limit the last three, as README.md says under Accuracy.
 - The unfinished period's readings change no firm value, unless they cause a fallback.
 - A zero or negative reading causes a fallback even if it's in frozen history or in the unfinished period.
 - If several totals are contradicted, the first is reported. Malformed input is reported before any of them.
-- A floor above the ceiling is malformed input, even if no step is left for them to bound. Other malformed input is reported before it.
+- A floor above the ceiling is malformed input, even if no step is left for them to bound. Other malformed input is reported before it, apart from the grain.
 - A total that the bounds put out of reach is reported only if none is contradicted, and then it's the first such total, whichever bound it's for.
 - A provisional step that would pass a bound is cut to it, even if it wouldn't have fitted in an Int. Rounding follows the running sum of the cut values.
 - Frozen values may lie outside the bounds, and so may the steady value that the series carries on from.
+- Each provisional value becomes the multiple of the grain, inside any bounds, that's nearest to the whole number it would otherwise be. A tie goes away from zero, and nothing is carried to the next step. A frozen value in the unfinished period isn't provisional, so it's left alone.
+- If that multiple doesn't fit in an Int, the series is refused as `:out_of_range`. One that's beyond a bound isn't needed, so it causes no refusal.
+- A grain below 1 is malformed input, even if no step is provisional. It's reported after any other malformed input, and before any refusal of a total.
