@@ -19,6 +19,11 @@ pub spec fn Bounds.allow_sum(self, sum: Int, count: Int) -> Bool {
     and (if @ceiling is some(most) { sum <= most * count })
 }
 
+// Whether the number is below the floor or above the ceiling.
+pub fn Bounds.exclude(self, number: i128) -> Bool {
+  (@floor is some(least) and number < least) or (@ceiling is some(most) and number > most)
+}
+
 // Returns the nearest number inside the bounds, or none if that doesn't fit in an Int.
 pub fn Bounds.cut(self, number: i128) -> Int? {
   claim if result is some(value) { @allow(value) }
