@@ -10,6 +10,7 @@ must not panic
 
 import ./bounded { Corridor }
 import ./bounds { Bounds }
+import ./multiples
 import ./rounding
 import ./smoothing { FloatPath, Span }
 import ./steady { Guide }
@@ -77,6 +78,7 @@ pub type Refusal =
   // reach.
   | below_floor(period: Int, total: Int, least: i128)
   | above_ceiling(period: Int, total: Int, most: i128)
+  | grain_below_one(grain: Int)
 
 Refusal is Shown {
   fn text(self) -> Text {
@@ -99,6 +101,7 @@ Refusal is Shown {
         "period {period} has a total of {total}, but the floor makes it at least {least}"
       :above_ceiling(period, total, most) =>
         "period {period} has a total of {total}, but the ceiling makes it at most {most}"
+      :grain_below_one(grain) => "the grain is {grain}, but has to be at least 1"
     }
   }
 }
@@ -116,6 +119,9 @@ Refusal is Shown {
 //
 // No value that isn't frozen is below `floor` or above `ceiling`. The benchmarked values are the
 // best that those allow, and a provisional one is cut to the bound that it would pass.
+//
+// Each provisional value then becomes the nearest multiple of `grain` inside the bounds, if there
+// is one. A tie goes away from zero.
 pub fn spread(
   periods: [Period],
   indicator: [F64]? = none,
@@ -124,6 +130,7 @@ pub fn spread(
   unfinished: Int = 0,
   floor: Int? = none,
   ceiling: Int? = none,
+  grain: Int = 1,
 ) -> Series fails Refusal {
   claim if succeeds {
     result.values.size == result.statuses.size == steps_in(periods) + unfinished
@@ -146,8 +153,9 @@ pub fn spread(
 
   // Input that makes sense is refused only for a contradiction, for a total that's out of reach, or
   // for a number that's too large.
-  spec makes_sense =
-    is_well_formed(periods, indicator, frozen, unfinished) and are_in_order(floor, ceiling)
+  spec makes_sense = is_well_formed(periods, indicator, frozen, unfinished)
+    and are_in_order(floor, ceiling)
+    and grain >= 1
   claim if succeeds { makes_sense }
   claim if makes_sense {
     if not none_contradicted(frozen, periods) {
@@ -221,6 +229,13 @@ pub fn spread(
     floor == some(least) and ceiling == some(most) and least > most
   }
 
+  // A bad grain is reported just when nothing else is malformed.
+  claim if fails :grain_below_one(number) { number == grain }
+  claim (fails :grain_below_one(_))
+    == (grain < 1
+      and is_well_formed(periods, indicator, frozen, unfinished)
+      and are_in_order(floor, ceiling))
+
   finished = count_steps(periods)
   if unfinished < 0 { fail :negative_unfinished }
   size = add_steps(finished, unfinished)
@@ -231,13 +246,17 @@ pub fn spread(
     fail :floor_above_ceiling(least, most)
   }
 
+  if grain < 1 { fail :grain_below_one(grain) }
+
   bounds = Bounds { floor, ceiling }
   check_frozen(frozen, periods)
   check_reach(frozen, periods, bounds)
 
   (path, method) = find_path(periods, frozen, size, indicator, adjustment, bounds)
+  var values = round_path(path, periods, frozen, bounds)
+  round_to_grain(edit values, max(frozen.size, finished), grain, bounds)
   Series {
-    values: round_path(path, periods, frozen, bounds),
+    values,
     statuses: List.filled_by(size, step => status_at(step, frozen.size, finished)),
     method,
   }
@@ -505,6 +524,16 @@ fn round_path(path: FloatPath, periods: [Period], frozen: [Int], bounds: Bounds)
   provisional = rounding.round(path.values[values.size..], path.errors[values.size..], bounds)
   values.append(provisional else fail :out_of_range)
   values
+}
+
+// Rounds each value from step `start` on, by itself.
+fn round_to_grain(edit values: List<Int>, start: Size, grain: Int, bounds: Bounds) fails Refusal {
+  proved require grain >= 1 and start <= values.size and bounds.allow_all(values[start..])
+
+  if grain == 1 { return }
+  for step in start..values.size {
+    values[step] = multiples.nearest(values[step], grain, bounds) else fail :out_of_range
+  }
 }
 
 // The claims above are written in terms of these definitions.

@@ -16,9 +16,9 @@ data Case {
 fn Case.unfinished(self) -> Int { @readings.size - @periods.sum(period => period.length) }
 
 // Readings that are all zero stand for no indicator.
-fn Case.spread(self) -> Series {
+fn Case.spread(self, grain: Int = 1) -> Series {
   indicator = if @readings.all(reading => reading == 0.0) { none } else { some(@readings[..]) }
-  denton.spread(@periods, indicator, @adjustment, @frozen, @unfinished(), @floor, @ceiling)
+  denton.spread(@periods, indicator, @adjustment, @frozen, @unfinished(), @floor, @ceiling, grain)
 }
 
 fn Case.allows(self, value: Int) -> Bool { (@floor else value) <= value <= (@ceiling else value) }
@@ -131,6 +131,24 @@ test "the readings in the unfinished period change no firm value" (seed: Int) {
   later = [each(5e-324, 0.5, 1e17, 1e300)]
   expect Case { ..short, readings: readings + later }.spread().firm_values()
     == short.spread().values
+}
+
+test "a grain moves just the provisional values, to the nearest multiples inside the bounds" (
+  seed: Int,
+) {
+  var rng = random.new(seed)
+  bounded = drawn_case(edit rng, 5, each(3, 12, 100))
+  drawn = each(bounded, Case { ..bounded, floor: none, ceiling: none })
+  grain = rng.between(1, 20)
+  var expected = drawn.spread()
+  for step, edit value in expected.values {
+    if expected.statuses[step] is not :provisional { continue }
+    around = List.filled_by(4 * grain, at => value - 2 * grain + at)
+    inside = around.filter(number => number % grain == 0 and drawn.allows(number))
+    value = inside.min_by(number => ((number - value).abs(), -number.abs())) else value
+  }
+
+  expect drawn.spread(grain) == expected
 }
 
 test "a total is refused for the bounds just when no whole numbers inside them add up to it" {
