@@ -1,4 +1,5 @@
-// Spreads ten million steps in a built program, as one period, as bills, and as single steps.
+// Spreads ten million steps in a built program, as one period, as bills, as single steps, and as
+// provisional steps with a grain.
 
 import denton { Period }
 
@@ -21,6 +22,18 @@ fn check(length: Int) {
   if series.values != expected { panic("the series is wrong for periods of {length}") }
 }
 
+fn check_grain() {
+  indicator = List.filled_by(steps, step => F64(reading_at(step)) / 10.0)
+  periods = [Period { length: 1, total: reading_at(0) }]
+  started = Clock.monotonic()
+  series = denton.spread(periods, indicator, unfinished: steps - 1, grain: 10)
+  Console.print("a grain of 10: {Clock.monotonic() - started}")
+  for step in 1..steps {
+    if series.values[step] != (reading_at(step) + 5) / 10 * 10 { panic("step {step} is wrong") }
+  }
+}
+
 fn main() {
   for length in [steps - 1, 30, 1] { check(length) }
+  check_grain()
 }
