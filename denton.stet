@@ -167,15 +167,26 @@ pub fn spread(
     }
   }
 
-  // A number is too large only if the input or the unrounded path has a huge one.
+  // The grain only rounds the provisional values of a series that's found without it.
+  spec firm = max(frozen.size, steps_in(periods))
+  claim if succeeds {
+    bounds = Bounds { floor, ceiling }
+    path = find_path(periods, frozen, result.values.size, indicator, adjustment, bounds).0
+    round_path(path, periods, frozen, bounds) returns plain
+      and is_rounded_from(result.values, plain, firm, grain, bounds)
+  }
+
+  // A number is too large only if the input or the unrounded path has a huge one, or if a grain has
+  // to round one.
+  claim if fails :out_of_range { makes_sense }
   claim if fails :out_of_range {
+    bounds = Bounds { floor, ceiling }
     size = steps_in(periods) + unfinished
-    makes_sense
-      and not is_modest(
-        find_path(periods, frozen, size, indicator, adjustment, Bounds { floor, ceiling }).0,
-        periods,
-        frozen,
-      )
+    path = find_path(periods, frozen, size, indicator, adjustment, bounds).0
+    not is_modest(path, periods, frozen)
+      or (grain > 1
+        and round_path(path, periods, frozen, bounds) returns plain
+        and has_huge(plain[firm..]))
   }
 
   claim if fails :contradicted(at, total, frozen_sum) {
@@ -304,6 +315,14 @@ fn check_indicator(readings: [F64], size: Size) fails Refusal {
 fn check_frozen(frozen: [Int], periods: [Period]) fails Refusal {
   proved require none_empty(periods)
   claim succeeds == none_contradicted(frozen, periods)
+  claim succeeds or fails :contradicted(_, _, _)
+  claim if fails :contradicted(at, total, frozen_sum) {
+    0 <= at < periods.size
+      and total == periods[at].total
+      and period_sum(frozen, periods, at) == some(frozen_sum)
+      and frozen_sum != total
+      and none_contradicted(frozen, periods[..at])
+  }
 
   var start = 0
   for at, period in periods {
@@ -495,6 +514,7 @@ fn round_path(path: FloatPath, periods: [Period], frozen: [Int], bounds: Bounds)
   }
 
   claim if is_modest(path, periods, frozen) { succeeds }
+  claim succeeds or fails :out_of_range
 
   var values = copy frozen, start = 0
   values.reserve(path.values.size - frozen.size)
@@ -529,9 +549,17 @@ fn round_path(path: FloatPath, periods: [Period], frozen: [Int], bounds: Bounds)
 // Rounds each value from step `start` on, by itself.
 fn round_to_grain(edit values: List<Int>, start: Size, grain: Int, bounds: Bounds) fails Refusal {
   proved require grain >= 1 and start <= values.size and bounds.allow_all(values[start..])
+  claim if succeeds { is_rounded_from(values, old values, start, grain, bounds) }
+  claim succeeds or (fails :out_of_range and grain > 1 and has_huge((old values)[start..]))
 
   if grain == 1 { return }
   for step in start..values.size {
+    invariant values.size == (old values).size and values[step..] == (old values)[step..]
+    invariant values[..start] == (old values)[..start]
+    invariant every done in start..step {
+      multiples.is_nearest(values[done], (old values)[done], grain, bounds)
+    }
+
     values[step] = multiples.nearest(values[step], grain, bounds) else fail :out_of_range
   }
 }
@@ -687,6 +715,25 @@ spec fn is_modest(path: FloatPath, periods: [Period], frozen: [Int]) -> Bool {
     - rounding.gross(path.values)
     - frozen.sum(value => rounding.magnitude(value))
   room >= 0 and every period in periods { rounding.magnitude(period.total) <= room }
+}
+
+// Whether the values are the plain ones, with each from step `start` on rounded to the grain.
+spec fn is_rounded_from(
+  values: [Int],
+  plain: [Int],
+  start: Int,
+  grain: Int,
+  bounds: Bounds,
+) -> Bool {
+  0 <= start <= values.size == plain.size
+    and values[..start] == plain[..start]
+    and every step in start..values.size {
+      multiples.is_nearest(values[step], plain[step], grain, bounds)
+    }
+}
+
+spec fn has_huge(values: [Int]) -> Bool {
+  any value in values { rounding.magnitude(value) > rounding.safe_size }
 }
 
 proof fn tail_within_gross(values: [Int], start: Int) {

@@ -2,7 +2,7 @@
 // definitions that the claims of `spread` use. This file has no "pub module" line, so the package's
 // users can't import it.
 
-import ./denton { Adjustment, Period }
+import ./denton { Adjustment, Period, Series }
 
 // Nothing is lost or invented: what isn't in the unfinished period adds up to all of the totals.
 pub proof fn nothing_is_lost(
@@ -13,9 +13,10 @@ pub proof fn nothing_is_lost(
   unfinished: Int,
   floor: Int?,
   ceiling: Int?,
+  grain: Int,
 ) {
   claim if denton.spread(
-    periods, indicator, adjustment, frozen, unfinished, floor, ceiling,
+    periods, indicator, adjustment, frozen, unfinished, floor, ceiling, grain,
   ) returns series {
     0 <= unfinished <= series.values.size
       and series.values[..series.values.size - unfinished].sum()
@@ -23,7 +24,7 @@ pub proof fn nothing_is_lost(
   }
 
   if denton.spread(
-    periods, indicator, adjustment, frozen, unfinished, floor, ceiling,
+    periods, indicator, adjustment, frozen, unfinished, floor, ceiling, grain,
   ) returns series {
     first_periods_add_up(series.values, periods, periods.size)
   }
@@ -47,11 +48,48 @@ pub proof fn no_guess_is_firm(
   unfinished: Int,
   floor: Int?,
   ceiling: Int?,
+  grain: Int,
 ) {
   claim if denton.spread(
-    periods, indicator, adjustment, frozen, unfinished, floor, ceiling,
+    periods, indicator, adjustment, frozen, unfinished, floor, ceiling, grain,
   ) returns series {
     series.firm_values() == series.values[..max(frozen.size, series.values.size - unfinished)]
+  }
+
+  if denton.spread(
+    periods, indicator, adjustment, frozen, unfinished, floor, ceiling, grain,
+  ) returns series {
+    firm_ends_at(series, max(frozen.size, series.values.size - unfinished))
+  }
+}
+
+proof fn firm_ends_at(series: Series, end: Int) {
+  require 0 <= end <= series.values.size == series.statuses.size
+  require every step, status in series.statuses { (status is :provisional) == (step >= end) }
+  claim series.firm_values() == series.values[..end]
+}
+
+// Round numbers never disturb a firm figure or a label, and never move a guess by a whole grain.
+pub proof fn grain_only_blurs_guesses(
+  periods: [Period],
+  indicator: [F64]?,
+  adjustment: Adjustment,
+  frozen: [Int],
+  unfinished: Int,
+  floor: Int?,
+  ceiling: Int?,
+  grain: Int,
+) {
+  claim if denton.spread(
+    periods, indicator, adjustment, frozen, unfinished, floor, ceiling, grain,
+  ) returns series {
+    denton.spread(periods, indicator, adjustment, frozen, unfinished, floor, ceiling) returns plain
+      and series.method == plain.method
+      and series.statuses == plain.statuses
+      and every step, value in series.values {
+        -grain < value - plain.values[step] < grain
+          and (value == plain.values[step] or series.statuses[step] is :provisional)
+      }
   }
 }
 
@@ -64,6 +102,7 @@ pub proof fn no_possible_total_is_refused(
   unfinished: Int,
   floor: Int?,
   ceiling: Int?,
+  grain: Int,
   values: [Int],
 ) {
   require denton.meets_totals(values, periods), denton.begins_with(values, frozen)
@@ -72,10 +111,10 @@ pub proof fn no_possible_total_is_refused(
   }
 
   claim not (denton.spread(
-    periods, indicator, adjustment, frozen, unfinished, floor, ceiling,
+    periods, indicator, adjustment, frozen, unfinished, floor, ceiling, grain,
   ) fails :below_floor(_, _, _))
   claim not (denton.spread(
-    periods, indicator, adjustment, frozen, unfinished, floor, ceiling,
+    periods, indicator, adjustment, frozen, unfinished, floor, ceiling, grain,
   ) fails :above_ceiling(_, _, _))
 
   prove every at in 0..periods.size { denton.is_in_reach(frozen, periods, floor, ceiling, at) } by {
