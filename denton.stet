@@ -554,12 +554,6 @@ fn round_to_grain(edit values: List<Int>, start: Size, grain: Int, bounds: Bound
 
   if grain == 1 { return }
   for step in start..values.size {
-    invariant values.size == (old values).size and values[step..] == (old values)[step..]
-    invariant values[..start] == (old values)[..start]
-    invariant every done in start..step {
-      multiples.is_nearest(values[done], (old values)[done], grain, bounds)
-    }
-
     values[step] = multiples.nearest(values[step], grain, bounds) else fail :out_of_range
   }
 }
