@@ -1,5 +1,5 @@
 # denton
-A Stet package that turns coarse totals, such as bills or quarterly accounts, into a smooth daily or monthly series of whole numbers. It uses Denton benchmarking (first differences, with Cholette's free start) to follow an optional indicator with no jumps at the boundaries, and then rounds within each period. It can keep the series between a floor and a ceiling.
+A Stet package that turns coarse totals, such as bills or quarterly accounts, into a smooth daily or monthly series of whole numbers. It uses Denton benchmarking (first differences, with Cholette's free start) to follow an optional indicator with no jumps at the boundaries, and then rounds within each period. It can keep the series between a floor and a ceiling, and give provisional values in round numbers.
 
 Add it to a project with `stet add PATH/TO/THIS/FOLDER local/denton`.
 
@@ -39,6 +39,7 @@ Time is counted in steps, such as days or months, from 0 at the start of the fir
 | `frozen` | `[]` | The values that have been published, from step 0 on. They may end partway through a period. |
 | `unfinished` | 0 | The number of steps after the last period. They keep the latest ratio to the indicator, or the latest difference from it. |
 | `floor`, `ceiling` | none | The least and the most that a value may be, unless it's frozen. Each is one whole number, of either sign. They may be equal. |
+| `grain` | 1 | Provisional values are rounded to multiples of this whole number, such as 10 or 100. |
 
 ## What comes back
 - `values` has an Int for each step. **With no floor, values can be negative,** even if every input is positive, where a very small total sits beside a large one, or beside a period whose readings are tiny for its total. So don't replace an indicator's zeros with tiny numbers to avoid a fallback.
@@ -52,13 +53,14 @@ Or it fails with a `Refusal`, which prints as a sentence:
 | `:contradicted(period, total, frozen_sum)` | The period is wholly frozen, and adds up to something other than its total. |
 | `:below_floor(period, total, least)`, `:above_ceiling(period, total, most)` | The bound puts the period's total out of reach. The limit is its frozen values, plus the bound for each of its other steps. |
 | `:floor_above_ceiling(floor, ceiling)` | No value could be inside the bounds. |
+| `:grain_below_one(grain)` | The grain is zero or negative, even if no step is provisional. |
 | `:empty_period(period)`, `:negative_unfinished`, `:too_many_steps` | A length is impossible. |
 | `:indicator_size(expected, found)`, `:too_many_frozen(steps, frozen)` | A list doesn't fit the series. |
 | `:indicator_not_finite(step)` | The indicator has a NaN or an infinity. |
 | `:no_level` | There's an unfinished period, with no total or frozen value before it. |
-| `:out_of_range` | A value doesn't fit in an Int, as far as floats can tell (see Accuracy). |
+| `:out_of_range` | A value doesn't fit in an Int, as far as floats can tell (see Accuracy), or a multiple of the grain that's needed doesn't. |
 
-Malformed input is reported first, then the first contradiction, and then the first total that's out of reach.
+Malformed input is reported first, with a bad grain after any other fault, then the first contradiction, and then the first total that's out of reach.
 
 Time and memory are linear. Ten million steps in 30-step periods take about half a second. Where bounds hold steps back, a million steps in such periods take about a second, and ten years of hours about a fifth of one. Longer periods then take somewhat longer for each step. Nothing limits the number of steps but memory, so check lengths that come from strangers.
 
@@ -90,6 +92,27 @@ They have limits:
 - **The bounds are the same for every step.** They can't follow a capacity that changes.
 - **Publishing part of a period can put its total out of reach.** With 60 60 frozen and a floor of 0, a total of 100 is refused, where with no floor the other steps would share -20.
 
+## Provisional values in round numbers
+Readers take all four digits of 2468 for measured. With a grain of 100, it says 2500 until the bill comes:
+
+```stet
+import local/denton { Period }
+
+fn main() {
+  bills = [Period { length: 2, total: 2468 }]
+  cold = [1.0, 1.0, 1.0, 2.0, 0.5, 0.03]
+  Console.print("{denton.spread(bills, cold, unfinished: 4).values}")
+  Console.print("{denton.spread(bills, cold, unfinished: 4, grain: 100).values}")
+}
+```
+```text
+[1234, 1234, 1234, 2468, 617, 37]
+[1234, 1234, 1200, 2500, 600, 0]
+```
+Each provisional value becomes the multiple that's nearest to the whole number you'd get with no grain, and a tie goes away from zero. That works with every method. The other values, the statuses and the method don't change, and no value moves by as much as a whole grain.
+- **The floor and the ceiling come first.** A value becomes the nearest multiple that's inside them. So above, a ceiling of 2480 would give 2400 for 2468, and a floor of 1 would give 100 for 37. If there's no multiple between them, the values stay as they'd be with no grain.
+- **Each value is rounded alone,** so equal values stay equal, but their sum can drift. With a grain of 10, 25 25 25 becomes 30 30 30.
+
 ## Carrying on from frozen values
 The last frozen value was rounded, so the package guesses what it was before, by one rule for every method:
 1. Its *guide period* is the period that it's in, or the last period if it's in the unfinished one.
@@ -119,13 +142,15 @@ For every input:
 - The series has a value for each step, and each period's values add up exactly to its total. So all that's before the unfinished period adds up to all of the totals.
 - The series begins with the frozen values, unchanged.
 - Every other value is within the floor and the ceiling. Rounding enforces that on every call, whatever path the floats gave.
+- A grain changes no frozen or benchmarked value, no status and not the method, and moves no value by as much as a whole grain.
+- Each provisional value is the multiple of the grain, inside the bounds, that's nearest to its value with no grain, and a tie goes away from zero. If there's no multiple inside them, it's unchanged.
 - Input that's well formed and has no contradiction is refused for the bounds exactly when a total is beyond its period's frozen values plus a bound for each of its other steps. The refusal gives the first such period, with its true figures. If any whole numbers inside the bounds meet the totals, there's no such refusal.
 - The number that the solver is given to carry on from is less than 1 from the last frozen value, as floats measure it. A steady value is checked for that on every call. That it's the right steady value, and that the path then follows it, is only tested.
 - A total is refused if its period is wholly frozen and adds up to something else, and a `:contradicted` refusal gives the first period that does, with its true figures.
 - Proportional adjustment is used exactly when it's asked for and the indicator is positive throughout. A fallback is reported, with the first step that caused it. That the values then follow the reported method is only tested.
 - Exactly the values that were passed as frozen are marked frozen, and exactly the unfinished period's other values are marked provisional. `firm_values()` returns all but the provisional ones.
-- Malformed input, which includes a floor above the ceiling, is refused ahead of any contradiction, for a fault that it really has and with its true figures. `:empty_period` and `:indicator_not_finite` name the first place with that fault.
-- Input that's well formed, with no contradiction and no total out of reach, is never refused, except as `:out_of_range`. That takes a NaN in the unrounded path, or else that path, the frozen values and the largest total adding up to over 4 × 10¹⁸ without their signs. This is about the path that the floats gave. That they give the right one is only tested.
+- Malformed input, which includes a floor above the ceiling, is refused ahead of any contradiction, for a fault that it really has and with its true figures. `:empty_period` and `:indicator_not_finite` name the first place with that fault. A grain below 1 is reported exactly when nothing else is malformed.
+- Input that's well formed, with no contradiction and no total out of reach, is never refused, except as `:out_of_range`. That takes a NaN in the unrounded path, or else that path, the frozen values and the largest total adding up to over 4 × 10¹⁸ without their signs, or else a grain above 1 and a provisional value that's over 4 × 10¹⁸ from zero. This is about the path that the floats gave. That they give the right one is only tested.
 - No input causes a panic, short of running out of memory.
 
 ## What's only tested
@@ -138,4 +163,4 @@ These are compared with an exact solution of the textbook equations, in big inte
 - That one huge reading leaves each period as accurate as the size of its own values allows.
 - That a series whose exact values fit in Ints isn't refused as `:out_of_range`, short of the limits under Accuracy. It's tried near an Int's limit, on extreme numbers, and on a fixed sample of very wide indicators.
 
-It's also only tested that bounds which the path is inside change no firm value, that a series between two bounds isn't refused as `:out_of_range` (with readings that span up to 76 orders of magnitude), that a refund is spread as the charge was, that publishing changes no later figure where the totals keep one ratio or difference, that values and readings before the guide period shape nothing, that extreme readings in frozen history don't get an ordinary series refused, that the unfinished period's readings change no firm value except by a fallback, and that refusals and methods print the right words.
+It's also only tested that bounds which the path is inside change no firm value, that a series between two bounds isn't refused as `:out_of_range` (with readings that span up to 76 orders of magnitude), that a grain causes `:out_of_range` only if a multiple that's needed doesn't fit, that a refund is spread as the charge was, that publishing changes no later figure where the totals keep one ratio or difference, that values and readings before the guide period shape nothing, that extreme readings in frozen history don't get an ordinary series refused, that the unfinished period's readings change no firm value except by a fallback, and that refusals and methods print the right words.
