@@ -154,7 +154,7 @@ For every input:
 - No input causes a panic, short of running out of memory.
 
 ## What's only tested
-These are compared with an exact solution of the textbook equations, in big integers.
+These are about the values before any grain, which are compared with an exact solution of the textbook equations, in big integers.
 - That the path is the best one: on generated series of up to 12 steps, and of 3 to 8 uneven periods from a week to a year of days, by each method. Longer series are checked against known answers.
 - That the path is the best one inside the bounds, and that provisional steps are cut to them: on generated series of up to 3 periods of 5 steps, ties included. The solver alone is compared on periods of up to 31 steps, and in floats it's checked on periods of up to 2,000 that no move between two steps improves the path.
 - That the path carries on from the steady value just when the rule says so, with any number of steps frozen.
