@@ -138,20 +138,28 @@ The totals, the bounds and the refusals for them are exact at any size. The path
 - **Bounds.** The path inside them is found by a search, which takes about ten rounds or fewer. An indicator that spans more than about 15 orders of magnitude loses the shape more often there, above all with a floor that raises a tiny reading's ratio. The search then stops after 200 rounds at most, and the values still meet the totals and the bounds. A path that passes a bound by no more than its estimated float error counts as inside it, and rounding brings it in.
 
 ## What's proved
-For every input:
-- The series has a value for each step, and each period's values add up exactly to its total. So all that's before the unfinished period adds up to all of the totals.
-- The series begins with the frozen values, unchanged.
-- Every other value is within the floor and the ceiling. Rounding enforces that on every call, whatever path the floats gave.
+These hold for every input. **The series' shape isn't proved.** It's only tested that the unrounded path is the best one by the reported method, and that the whole numbers follow it. Nor is it proved that a call finishes, or how soon.
+
+When a series comes back:
+- It has a value for each step, and each period's values add up exactly to its total.
+- It begins with the frozen values, unchanged.
+- Every other value is within the floor and the ceiling. Rounding enforces that on every call.
+- Exactly the values that were passed as frozen are marked frozen, and exactly the unfinished period's other values are marked provisional. `firm_values()` returns all but the provisional ones.
+- Proportional adjustment is used exactly when it's asked for and the indicator is positive throughout. A fallback is reported, with the first step that caused it.
 - A grain changes no frozen or benchmarked value, no status and not the method, and moves no value by as much as a whole grain.
 - Each provisional value is the multiple of the grain, inside the bounds, that's nearest to its value with no grain, and a tie goes away from zero. If there's no multiple inside them, it's unchanged.
-- Input that's well formed and has no contradiction is refused for the bounds exactly when a total is beyond its period's frozen values plus a bound for each of its other steps. The refusal gives the first such period, with its true figures. If any whole numbers inside the bounds meet the totals, there's no such refusal.
-- The number that the solver is given to carry on from is less than 1 from the last frozen value, as floats measure it. A steady value is checked for that on every call. That it's the right steady value, and that the path then follows it, is only tested.
-- A total is refused if its period is wholly frozen and adds up to something else, and a `:contradicted` refusal gives the first period that does, with its true figures.
-- Proportional adjustment is used exactly when it's asked for and the indicator is positive throughout. A fallback is reported, with the first step that caused it. That the values then follow the reported method is only tested.
-- Exactly the values that were passed as frozen are marked frozen, and exactly the unfinished period's other values are marked provisional. `firm_values()` returns all but the provisional ones.
-- Malformed input, which includes a floor above the ceiling, is refused ahead of any contradiction, for a fault that it really has and with its true figures. `:empty_period` and `:indicator_not_finite` name the first place with that fault. A grain below 1 is reported exactly when nothing else is malformed.
-- Input that's well formed, with no contradiction and no total out of reach, is never refused, except as `:out_of_range`. That takes a NaN in the unrounded path, or else that path, the frozen values and the largest total adding up to over 4 × 10¹⁸ without their signs, or else a grain above 1 and a provisional value that's over 4 × 10¹⁸ from zero. This is about the path that the floats gave. That they give the right one is only tested.
-- No input causes a panic, short of running out of memory.
+- The number that's chosen to carry on from is less than 1 from the last frozen value, as floats measure it. That's checked on every call. That it's the right number, and that the series then follows it, is only tested.
+
+When input is refused:
+- Malformed input is always refused, ahead of any total, for a fault that it really has and with its true figures. `:empty_period` and `:indicator_not_finite` name the first place with that fault. A grain below 1 is reported exactly when nothing else is malformed.
+- Next, a total is refused as `:contradicted` exactly when its period is wholly frozen and adds up to something else. The refusal gives the first such period, with its true figures.
+- Next, a total is refused for a bound exactly when it's beyond its period's frozen values plus that bound for each of its other steps. Again it's the first such period, with its true figures. If any whole numbers inside the bounds meet the totals, there's no such refusal.
+- The only other refusal is `:out_of_range`. That a series which would fit doesn't get it is only tested. What's proved is that it takes one of these:
+  - The unrounded path that the floats gave has a NaN.
+  - That path, the frozen values and the largest total add up to over 4 × 10¹⁸, without their signs.
+  - The grain is above 1, and a provisional value is over 4 × 10¹⁸ from zero.
+
+No input causes a panic, short of running out of memory.
 
 ## What's only tested
 These are about the values before any grain, which are compared with an exact solution of the textbook equations, in big integers.
