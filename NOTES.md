@@ -1,7 +1,7 @@
 # Notes
 
 ## Open questions about the spec
-- **What should a provisional value be when its nearest multiple of the grain is outside the floor or the ceiling?** The grain's ticket asks for the nearest multiple and doesn't mention bounds, but rule 6 has to hold. For now it becomes the nearest multiple inside them, so it's still round. With a grain of 10, 25 under a ceiling of 25 becomes 20, and 3 over a floor of 1 becomes 10. If they have no multiple between them, it stays as it is. Cutting it to the bound instead would move it less, but a value such as 2468 would look measured again.
+None.
 
 ## Rules that must always hold
 1. The fine values in each period add up exactly to its total.
@@ -38,6 +38,6 @@ Floats limit rules 8 to 10, as README.md says under Accuracy.
 - A total that the bounds put out of reach is reported only if none is contradicted, and then it's the first such total, whichever bound it's for.
 - A provisional step that would pass a bound is cut to it, even if it wouldn't have fitted in an Int. Rounding follows the running sum of the cut values.
 - Frozen values may lie outside the bounds, and so may the steady value that the series carries on from.
-- Each provisional value becomes the multiple of the grain, inside any bounds, that's nearest to the whole number it would otherwise be. A tie goes away from zero, and nothing is carried to the next step. A frozen value in the unfinished period isn't provisional, so it's left alone.
+- Each provisional value becomes the multiple of the grain, inside any bounds, that's nearest to the whole number it would otherwise be. If the bounds hold no multiple, it stays as it is. A tie goes away from zero, and nothing is carried to the next step. A frozen value in the unfinished period isn't provisional, so it's left alone.
 - If that multiple doesn't fit in an Int, the series is refused as `:out_of_range`. One that's beyond a bound isn't needed, so it causes no refusal.
 - A grain below 1 is malformed input, even if no step is provisional. It's reported after any other malformed input, and before any refusal of a total.

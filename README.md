@@ -44,6 +44,7 @@ Time is counted in steps, such as days or months, from 0 at the start of the fir
 ## What comes back
 - `values` has an Int for each step. **With no floor, values can be negative,** even if every input is positive, where a very small total sits beside a large one, or beside a period whose readings are tiny for its total. So don't replace an indicator's zeros with tiny numbers to avoid a fallback.
 - `statuses` says whether each is `:frozen`, `:benchmarked` or `:provisional`. Later totals can reshape benchmarked values, so once you've published `firm_values()`, which leaves out the provisional ones, pass them as `frozen`.
+- **Provisional values can be negative after a sharp fall.** Totals of 3,000 and 300 over 30 steps each are followed by -12 -13 -12, or by 0 0 0 with a floor of 0. **They can be inflated after a period of tiny readings.** A total of 300 over 30 readings of 0.01, followed by readings of 0.01, 2 and 10, gives 10, 2000 and 10000.
 - `method` is `:no_indicator`, `:proportional`, `:additive` or `:additive_fallback(step)`. The last means that the indicator is zero or negative at that step, so additive adjustment was used for the whole series. **Additive adjustment takes the indicator to be in the totals' units,** so scale one that may fall back.
 
 Or it fails with a `Refusal`, which prints as a sentence:

@@ -177,6 +177,15 @@ test "with no indicator, the unfinished period stays at the latest level" {
   expect spread(periods_of([(2, 0), (2, 12)]), unfinished: 2).values == [-1, 1, 5, 7, 7, 7]
 }
 
+// README.md warns of both.
+test "provisional values are negative after a sharp fall, and inflated after tiny readings" {
+  fall = periods_of([(30, 3000), (30, 300)])
+  expect spread(fall, unfinished: 3).values[60..] == [-12, -13, -12]
+  expect spread(fall, unfinished: 3, floor: 0).values[60..] == [0, 0, 0]
+  readings = List.filled(31, 0.01) + [2.0, 10.0]
+  expect spread(fall[1..], readings, unfinished: 3).values[30..] == [10, 2000, 10_000]
+}
+
 test "a rate below a half isn't rounded away in the unfinished period" {
   expect spread(periods_of([(10, 3)]), unfinished: 20).values[10..].sum() == 6
 }
