@@ -10,6 +10,12 @@ pub data Fraction { numerator: Integer, denominator: Integer }
 
 const no_fraction = Fraction { numerator: Integer.from_int(0), denominator: Integer.from_int(1) }
 
+// For a total that may not fit in an Int.
+pub fn Constraint.of_wide(start: Int, end: Int, total: i128) -> Constraint {
+  fraction = Fraction { ..no_fraction, numerator: Integer.from_i128(total) }
+  Constraint { start, end, total: 0, fraction }
+}
+
 // Returns an equation for the whole total, given the one that leaves out its fraction. The last
 // number in each is the right-hand side.
 fn Fraction.added_to(self, equation: [Integer]) -> List<Integer> {
@@ -221,6 +227,16 @@ pub fn steady_gap(
     numerator: rest.mul(whole_weights[step]).add(lead.mul(weight)),
     denominator: weight.shl(doublings),
   }
+}
+
+// Whether the open steps' shares add up to more than 7/4 of the sum of their squares. A share is
+// the sum of the readings from a step on, over the sum of them all.
+pub fn starts_afresh(open_readings: [F64]) -> Bool {
+  (readings, _) = doubled_until_whole(open_readings)
+  onward = List.filled_by(readings.size, at => sum_of(readings[at..]))
+  shares = sum_of(onward.map(sum => sum.mul(onward[0])))
+  squares = sum_of(onward.map(sum => sum.mul(sum)))
+  shares.mul_int(4).compare(squares.mul_int(7)) > 0
 }
 
 // Returns the curve that starts level at 0, and bends by the weight at each of a constraint's

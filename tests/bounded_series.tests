@@ -51,18 +51,47 @@ fn drawn_case(edit rng: random.Rng, longest: Int, width: Int) -> Case {
   }
 }
 
+fn Case.exact_values(self) -> List<Int> {
+  Case { periods, readings, adjustment, frozen, floor, ceiling } = self
+  path = reference.exact_path_within(periods, readings, adjustment, frozen, floor, ceiling)
+  finished = reference.totals_of(periods).flat_map(total => path.rounded(total.start, total.end))
+  finished + path.rounded(finished.size, readings.size)
+}
+
 // Numbers this small give many ties, and many values that only just touch a bound.
 test "small series are just what the exact model gives, ties and all" (seed: Int) {
   var rng = random.new(seed)
   drawn = drawn_case(edit rng, 5, each(1, 3, 12, 100))
-  Case { periods, readings, adjustment, frozen, floor, ceiling } = drawn
-  path = reference.exact_path_within(periods, readings, adjustment, frozen, floor, ceiling)
-  finished = reference.totals_of(periods).flat_map(total => path.rounded(total.start, total.end))
   series = drawn.spread()
-  expect series.values == finished + path.rounded(finished.size, readings.size)
+  expect series.values == drawn.exact_values()
 
   unbounded = Case { ..drawn, floor: none, ceiling: none }.spread()
   expect series.method == unbounded.method and series.statuses == unbounded.statuses
+}
+
+// It takes at least 7 open steps. These are on both sides of the rule, and often near it.
+test "a series starts afresh just when the exact model does, with or without bounds" (seed: Int) {
+  var rng = random.new(seed)
+  frozen = List.filled_by(rng.between(1, 3), _ => rng.below(30))
+  open = rng.between(6, 10)
+  later = rng.between(1, 3)
+  size = frozen.size + open + later + rng.below(3)
+  var readings = List.filled_by(size, _ => F64(rng.between(1, 2)))
+  readings[frozen.size] = F64(rng.between(5, 40))
+  drawn = Case {
+    periods: [
+      Period { length: 1, total: frozen[0] },
+      Period { length: frozen.size - 1 + open, total: frozen[1..].sum() + rng.below(600) },
+      Period { length: later, total: rng.below(100) },
+    ],
+    readings,
+    adjustment: each(Adjustment.all),
+    frozen,
+    floor: none,
+    ceiling: each(none, some(200)),
+  }
+
+  expect drawn.spread().values == drawn.exact_values()
 }
 
 test "bounds that the benchmarked steps are inside change no firm value" (seed: Int) {

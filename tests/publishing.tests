@@ -1,6 +1,7 @@
 // Publishing after each bill mustn't make the figures swing.
 
 import denton { Adjustment, Period }
+import random
 
 // Spreads one period, then two, and so on, each time freezing all the values of the call before.
 // `unfinished` gives the number of steps that follow each period.
@@ -31,4 +32,33 @@ test "rent on the 1st doesn't make the other days swing" {
   values = publish_each(two_years(130_000, 129_000), [0; 24], readings, floor: each(none, some(0)))
   expect values[0] == 100_775 and values[29] == 1008
   for day in 30..24 * 30 { expect F64(values[day]) == 1000.0 * readings[day] }
+}
+
+// Returns 100 periods of uneven length, and their readings, which peak on the same few days in
+// each. After the first, each total is what `steady` gives for its readings.
+fn settled_bills(edit rng: random.Rng, steady: fn(Int) -> Int) -> (List<Period>, List<Int>) {
+  days = rng.between(2, 28)
+  var pattern = List.filled_by(days + 3, _ => rng.between(1, 3))
+  for _ in 0..rng.below(4) { pattern[rng.below(1 + rng.below(days))] = 1 << rng.below(11) }
+  months = List.filled_by(100, _ => copy pattern[..days + rng.below(4)])
+  var periods = months.map(own => {
+    Period { length: own.size, total: own.sum(reading => steady(reading)) }
+  })
+
+  periods[0].total += rng.between(-100_000, 100_000)
+  (periods, months.flat_map(own => copy own))
+}
+
+// Each period's last value is rounded by up to a half, and up to 3/4 of its gap from the steady
+// ratio is passed on. So rounding can keep a gap of up to 2 in the ratio, but no more.
+test "publishing after each bill settles at the totals' ratio, wherever the readings peak" (
+  seed: Int,
+) {
+  var rng = random.new(seed)
+  ratio = rng.between(-100_000, 100_000)
+  (periods, readings) = settled_bills(edit rng, reading => ratio * reading)
+  values = publish_each(periods, [0; 100], readings.map(reading => F64(reading)))
+  for step in values.size * 3 / 4..values.size {
+    expect (values[step] - ratio * readings[step]).abs() <= 2 * readings[step]
+  }
 }

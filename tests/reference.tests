@@ -21,7 +21,8 @@ pub fn exact_path(
   frozen: [Int],
 ) -> ExactPath {
   (weights, offsets) = weights_and_offsets(readings, adjustment)
-  var path = model.exact_path(constraints_of(periods, frozen, weights, offsets), weights, offsets)
+  constraints = constraints_of(periods, readings, adjustment, frozen)
+  var path = model.exact_path(constraints, weights, offsets)
   for at, value in frozen { path.numerators[at] = path.denominator.mul_int(value) }
   path
 }
@@ -36,7 +37,7 @@ pub fn exact_path_within(
   ceiling: Int?,
 ) -> ExactPath {
   (weights, offsets) = weights_and_offsets(readings, adjustment)
-  constraints = constraints_of(periods, frozen, weights, offsets)
+  constraints = constraints_of(periods, readings, adjustment, frozen)
   end = max(frozen.size, periods.sum(period => period.length))
   band = Band { start: frozen.size, end, floor, ceiling }
   var path = model.exact_path_within(band, constraints, weights, offsets)
@@ -57,12 +58,16 @@ pub fn best_path(
   frozen: [Int],
 ) -> List<F64> {
   (weights, offsets) = weights_and_offsets(readings, adjustment)
-  path = model.best_path(constraints_of(periods, frozen, weights, offsets), weights, offsets)
+  path = model.best_path(constraints_of(periods, readings, adjustment, frozen), weights, offsets)
   frozen.map(value => F64(value)) + path[frozen.size..]
 }
 
+fn is_proportional(readings: [F64], adjustment: Adjustment) -> Bool {
+  adjustment is :proportional and readings.all(reading => reading > 0.0)
+}
+
 fn weights_and_offsets(readings: [F64], adjustment: Adjustment) -> (List<F64>, List<F64>) {
-  if adjustment is :proportional and readings.all(reading => reading > 0.0) {
+  if is_proportional(readings, adjustment) {
     (copy readings, readings.map(_ => 0.0))
   } else {
     (readings.map(_ => 1.0), copy readings)
@@ -71,12 +76,21 @@ fn weights_and_offsets(readings: [F64], adjustment: Adjustment) -> (List<F64>, L
 
 fn constraints_of(
   periods: [Period],
+  readings: [F64],
+  adjustment: Adjustment,
   frozen: [Int],
-  weights: [F64],
-  offsets: [F64],
 ) -> List<Constraint> {
+  (weights, offsets) = weights_and_offsets(readings, adjustment)
   totals = totals_of(periods)
   var constraints = totals.filter(total => total.end > frozen.size)
+  if is_proportional(readings, adjustment)
+      and constraints.first() is some(open)
+      and model.starts_afresh(readings[frozen.size..open.end]) {
+    // With nothing to hold the frozen steps, the change from them costs nothing.
+    rest = open.total - frozen[open.start..].sum(value => i128(value))
+    return [Constraint.of_wide(frozen.size, open.end, rest)] + constraints[1..]
+  }
+
   for at, value in frozen {
     constraints.push(Constraint { start: at, end: at + 1, total: value })
   }
