@@ -8,6 +8,7 @@ pub module
 
 must not panic
 
+import ./afresh
 import ./bounded { Corridor }
 import ./bounds { Bounds }
 import ./multiples
@@ -112,7 +113,8 @@ Refusal is Shown {
 //
 // `frozen` is the history that's been published, from step 0 on. It may end partway through a
 // period. The series begins with those values, and carries on smoothly from the last of them.
-// That was rounded, so its steady value is used instead if it's less than 1 away (see README.md).
+// That was rounded, so its steady value is used instead if it's less than 1 away. Where carrying
+// on would make later figures swing, a proportional series starts afresh. README.md has both rules.
 //
 // `unfinished` is the number of steps after the last period, which have no total yet. They keep the
 // latest ratio to the indicator, or the latest difference from it.
@@ -462,7 +464,7 @@ fn find_path(
   claim before smoothing.even_path(spans, _, _) { starts_near(spans, frozen) }
   claim before smoothing.additive_path(spans, _, _) { starts_near(spans, frozen) }
   claim before smoothing.proportional_path(spans, readings, first_ratio, _) {
-    starts_near(spans, frozen)
+    (starts_near(spans, frozen) or afresh.is_needed returned true)
       and if first_ratio is some(ratio) {
         0 < frozen.size <= readings.size
           and is_near_last(ratio.times(readings[frozen.size - 1]), frozen)
@@ -482,11 +484,16 @@ fn find_path(
 
   method = method_for(readings, adjustment)
   if method is :proportional {
-    ratio = guide.map(found => steady.ratio(found, readings)) else none
-    return (
-      smoothing.proportional_path(spans_of(periods, frozen), readings, ratio, corridor),
-      method,
-    )
+    var spans = spans_of(periods, frozen)
+    var ratio = guide.map(found => steady.ratio(found, readings)) else none
+    if not frozen.is_empty()
+        and spans.get(1) is some(open)
+        and afresh.is_needed(readings[open.start..open.end]) {
+      spans.remove(0)
+      ratio = none
+    }
+
+    return (smoothing.proportional_path(spans, readings, ratio, corridor), method)
   }
 
   value = guide.map(found => steady.additive_value(found, readings)) else none
