@@ -121,6 +121,20 @@ test "a provisional value that's too large for an Int is cut to just the ceiling
     == [10, 11, ceiling, 10]
 }
 
+test "a missing reading that's marked by the largest float doesn't spoil the step before it" {
+  readings = [0.1, 1.0, F64.max_value()]
+  periods = periods_of([(1, 15_222)])
+  expect denton.spread(periods, readings, :proportional, [15_222], 2, 0, 1_000_000).values
+    == [15_222, 152_220, 1_000_000]
+}
+
+test "a ratio of 0 gives 0 for the largest float too" {
+  readings = [0.001, 0.1, 2.0, 300.0, F64.max_value()]
+  periods = periods_of([(1, 2414), (1, 0)])
+  expect denton.spread(periods, readings, :proportional, [], 3, 0, 1_000_000).values
+    == [2414, 0, 0, 0, 0]
+}
+
 test "a floor rescues a series whose unbounded path is too large" {
   tiny = each(1e-30, 1e-200)
   periods = periods_of([(3, 300), (3, 30)])
