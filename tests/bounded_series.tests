@@ -162,6 +162,37 @@ test "the readings in the unfinished period change no firm value" (seed: Int) {
     == short.spread().values
 }
 
+// The huge step gets a whole number, which is a bound or 0, so it doesn't affect rounding either.
+test "between two bounds, the other steps are as they'd be without a huge provisional one" (
+  seed: Int,
+) {
+  var rng = random.new(seed)
+  drawn = drawn_case(edit rng, 5, each(100, 1_000_000))
+  scale = rng.choice([1.0, 0.001, 1e-300]) else never
+  usual = Case {
+    ..drawn,
+    readings: (drawn.readings + [2.0, 5.0]).map(reading => (reading + 1.0) * scale),
+    floor: drawn.floor else -10_000_000,
+    ceiling: drawn.ceiling else 10_000_000,
+  }
+
+  expected = usual.spread()
+  step = rng.between(expected.firm_values().size, usual.readings.size)
+  for huge in [1e20, 1e150, 1e300, F64.max_value()] {
+    readings = List.filled_by(usual.readings.size + 1, at => {
+      if at == step {
+        huge
+      } else {
+        usual.readings[if at < step { at } else { at - 1 }]
+      }
+    })
+
+    var values = Case { ..usual, readings }.spread().values
+    expect usual.allows(values.remove(step))
+    expect values == expected.values
+  }
+}
+
 test "a grain moves just the provisional values, to the nearest multiples inside the bounds" (
   seed: Int,
 ) {
