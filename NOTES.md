@@ -33,7 +33,7 @@ Floats limit rules 8 to 10, as README.md says under Accuracy.
 - An extreme reading in frozen history doesn't get an ordinary series refused.
 - A steady value is used even if the guide period's readings are all tiny for its total. A total of 1 over four readings of 10⁻³⁰⁰, published as 0 0 1 0 and followed by a reading of 1, is refused as `:out_of_range`, just as it is with nothing frozen.
 - A gap from the steady value that's 1 in decimals counts as 1, though the readings were rounded as they became floats. With additive adjustment, at most 1/16 is allowed for that.
-- The unfinished period's readings change no firm value, unless they cause a fallback.
+- The unfinished period's readings change no firm value, unless they cause a fallback. However large a provisional step's reading is, it changes no other step's unrounded value, and between a floor and a ceiling it causes no refusal.
 - A zero or negative reading causes a fallback even if it's in frozen history or in the unfinished period.
 - If several totals are contradicted, the first is reported. Malformed input is reported before any of them.
 - A floor above the ceiling is malformed input, even if no step is left for them to bound. Other malformed input is reported before it, apart from the grain.

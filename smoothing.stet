@@ -47,40 +47,58 @@ pub fn proportional_path(
   claim result.values.size == indicator.size
 
   first = copy spans.first() else return even_path(spans, indicator.size)
-  largest = indicator[first.start..].max() else never
-  weights = weights_for(edit spans, indicator, largest, first_ratio)
+  end = spans[spans.size - 1].end
+
+  // The weights' scale doesn't affect the answer, but it could overflow a sum. It suits the spans,
+  // or a first ratio that's all there is to go by.
+  largest = indicator[first.start..max(first.end, end)].max() else never
+  power = if spans.size == 1 and first_ratio is some(ratio) {
+    ratio.power
+  } else {
+    largest.frexp().1
+  }
+
+  weights = weights_for(edit spans, indicator, power, first_ratio)
   var path = weighted_path(spans, spans, List.filled(spans.size, 0.0), weights)
   if corridor.is_left_by(path, spans) {
-    // A later reading may be huge, since its value is cut, so it mustn't set the scale. A weight
-    // that underflows is kept positive, since a limit has to be divided by it.
-    peaks = spans.map(span => indicator[span.start..span.end].max() else never)
-    steps = weights_for(edit spans, indicator, peaks.max() else never, first_ratio)
+    // A weight that underflows is kept positive, since a limit has to be divided by it.
+    steps = weights_for(edit spans, indicator, power, first_ratio)
       .map(weight => span_fit.Step { weight: max(weight, 5e-324), offset: 0.0 })
     path = bounded.best_path(spans, steps, List.filled(spans.size, 0.0), corridor)
+  }
+
+  for step in end..indicator.size {
+    rescale = indicator[step].frexp().1 - power
+    path.values[step] = path.values[step].ldexp(rescale)
+    path.errors[step] = path.errors[step].ldexp(rescale)
   }
 
   if first_ratio is not none { path.values[first.start] = first.total }
   corridor.cut(path, spans)
 }
 
-// Returns the indicator as weights, scaled so that `largest` is about 1, and sets the first span
-// to give `first_ratio`. The scale doesn't affect the answer, but it could overflow a sum.
+// Returns the indicator as weights, in units of 2^power, and sets the first span to give
+// `first_ratio`. A reading after the spans may be of any size, so its weight leaves out its own
+// power of 2 instead, and its value has to be rescaled.
 fn weights_for(
   edit spans: [Span],
   indicator: [F64],
-  largest: F64,
+  power: steady.Power,
   first_ratio: Ratio?,
 ) -> List<F64> {
   proved require not spans.is_empty() and fit_in(spans, indicator.size)
   claim result.size == indicator.size
   claim spans.size == (old spans).size and fit_in(spans, indicator.size)
 
-  (_, exponent) = largest.frexp()
-  var weights = indicator.map(value => value.ldexp(-exponent))
+  end = spans[spans.size - 1].end
+  var weights = List.filled_by(indicator.size, step => {
+    if step < end { indicator[step].ldexp(-power) } else { indicator[step].frexp().0 }
+  })
+
   if first_ratio is some(ratio) {
     // Only the step's ratio reaches its neighbors, so it's given a weight that can't be too tiny.
     weights[spans[0].start] = 1.0
-    spans[0].total = ratio.value.ldexp(exponent - ratio.power)
+    spans[0].total = ratio.value.ldexp(power - ratio.power)
   }
 
   weights
