@@ -51,9 +51,11 @@ fn drawn_case(edit rng: random.Rng, longest: Int, width: Int) -> Case {
   }
 }
 
-fn Case.exact_values(self) -> List<Int> {
+// `parts` is how many of this case's units make one of the answer's.
+fn Case.exact_values(self, parts: Int = 1) -> List<Int> {
   Case { periods, readings, adjustment, frozen, floor, ceiling } = self
-  path = reference.exact_path_within(periods, readings, adjustment, frozen, floor, ceiling)
+  var path = reference.exact_path_within(periods, readings, adjustment, frozen, floor, ceiling)
+  path.denominator = path.denominator.mul_int(parts)
   finished = reference.totals_of(periods).flat_map(total => path.rounded(total.start, total.end))
   finished + path.rounded(finished.size, readings.size)
 }
@@ -67,6 +69,46 @@ test "small series are just what the exact model gives, ties and all" (seed: Int
 
   unbounded = Case { ..drawn, floor: none, ceiling: none }.spread()
   expect series.method == unbounded.method and series.statuses == unbounded.statuses
+}
+
+// The model is given the same problem in tenths, so that it has the decimals and not their floats.
+test "additive series are what exact decimals give, whether they're typed in or worked out" (
+  seed: Int,
+) {
+  var rng = random.new(seed)
+  drawn = Case { ..drawn_case(edit rng, 4, each(3, 12, 100)), adjustment: :additive }
+  if not drawn.frozen.is_empty() { return }
+  tenths = drawn.readings.map(_ => 1 + 5 * rng.between(-4, 4) + 2 * rng.below(2))
+  expected = Case {
+    ..drawn,
+    periods: drawn.periods.map(period => Period { ..period, total: 10 * period.total }),
+    readings: tenths.map(count => F64(count)),
+    floor: drawn.floor.map(bound => 10 * bound),
+    ceiling: drawn.ceiling.map(bound => 10 * bound),
+  }.exact_values(10)
+
+  for level in [0, 64, -273, 1024, 1 << 24] {
+    typed = tenths.map(count => F64(10 * level + count) / 10.0)
+    worked_out = tenths.map(count => F64(10 * level + count) * 0.1)
+    for readings in [typed, worked_out] {
+      expect Case { ..drawn, readings }.spread().values == expected
+    }
+  }
+}
+
+test "adding a whole number to additive readings of up to 15 digits changes no value" (seed: Int) {
+  var rng = random.new(seed)
+  drawn = Case { ..drawn_case(edit rng, each(3, 31), each(3, 100)), adjustment: :additive }
+  places = rng.between(1, 3)
+  unit = Int(10).pow(places)
+  counts = drawn.readings.map(_ => rng.between(-3 * unit, 3 * unit))
+  expected = Case { ..drawn, readings: counts.map(count => F64(count) / F64(unit)) }.spread()
+  for digits in 1..=15 - places {
+    most = Int(10).pow(digits) - 4
+    added = rng.between(-most, most)
+    readings = counts.map(count => F64(count + added * unit) / F64(unit))
+    expect Case { ..drawn, readings }.spread() == expected
+  }
 }
 
 // It takes at least 7 open steps. These are on both sides of the rule, and often near it.

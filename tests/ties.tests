@@ -48,6 +48,17 @@ test "a tie in decimal readings goes the same way before and after publishing" {
   expect denton.spread(periods, readings, :additive, frozen).values == [1, 3, 2, 1, 2, 3, 3]
 }
 
+// Floats are twice as far apart above a power of 2, so the two readings are rounded differently.
+test "a tie in decimals is seen at any level where floats keep it within 1/16" {
+  for power in 0..=49 {
+    for hundredths in 1..100 {
+      fraction = F64(hundredths) / 100.0
+      readings = [F64((1 << power) - 1) + fraction, F64(1 << power) + fraction]
+      expect denton.spread([Period { length: 2, total: 4 }], readings, :additive).values == [1, 3]
+    }
+  }
+}
+
 // Expects just the values that exact arithmetic gives.
 fn expect_exact(periods: [Period], readings: [F64], adjustment: Adjustment, frozen: [Int] = []) {
   path = reference.exact_path(periods, readings, adjustment, frozen)
