@@ -17,15 +17,16 @@ None.
 11. The grain changes no benchmarked value, no status, and not the method that's reported.
 12. No value moves by as much as a whole grain from the one that I'd get without it.
 13. If my totals settle at one ratio, and no bound holds a step back, then publishing once after each bill settles at that ratio too, apart from rounding.
+14. With additive adjustment, adding one whole number to every reading changes no value, while floats hold my decimals closely enough.
 
-Floats limit rules 8 to 10, as README.md says under Accuracy.
+Floats limit rules 8 to 10 and 14, as README.md says under Accuracy.
 
 ## Other rules
 - With no floor, values may be negative, even if every input is positive. Totals of 300 and 30 over 3 steps each, with readings of 10 and then 0.1, give -89 52 337 8 10 12.
 - Only a wholly frozen period contradicts its total. If 120 of a total of 100 is frozen, the steps that are left share -20, unless a floor puts that out of reach.
 - Frozen values may reach into the unfinished period, where they're kept and marked frozen.
 - A very wide indicator isn't refused for its width. The totals are still met, but the shape can be lost, or float error can cause `:out_of_range`, and README.md has to give that limit. Totals of 7, 5 and 7 over 1, 2 and 1 steps, with readings of 1, 10¹⁷, 10¹⁷ and 1, give -20 and 25 in the middle, where the exact answer is 2 and 3.
-- Rounding follows the running sum within each period, and in the unfinished one, so spare units come at even intervals. On an exact tie, the unit goes to the later step, and so does a negative unit. A running sum that floats can't tell from a tie counts as one.
+- Rounding follows the running sum within each period, and in the unfinished one, so spare units come at even intervals. On an exact tie, the unit goes to the later step, and so does a negative unit. A tie in the readings' decimals is a tie, and so is a running sum that floats can't tell from one, if it's within 1/16.
 - Negating the totals of a series with no indicator negates its values, so a refund is spread as the charge was. Any bounds have to be negated and swapped too.
 - If totals are so large that floats miss whole units, the period's largest value makes up the difference. What a bound stops it from taking goes to the next largest.
 - Of frozen history, only the last value, its reading, and its guide period's total and readings affect the shape of what follows. The earlier values count only toward their periods' totals.

@@ -36,6 +36,28 @@ pub fn estimate(spans: [Span], span_weights: [F64], take weights: List<F64>) -> 
   weights
 }
 
+// Adds what an additive path can miss by for the errors in its readings. Each moves its own step.
+// It also moves the rest of its span, which still has to meet its total, and bends those nearby.
+pub fn with_readings(take errors: List<F64>, spans: [Span], reading_errors: [F64]) -> List<F64> {
+  proved require smoothing.fit_in(spans, errors.size) and reading_errors.size == errors.size
+  claim result.size == reading_errors.size
+
+  if reading_errors.all(error => error == 0.0) { return errors }
+  worst = spans.map(span => {
+    Span { ..span, total: reading_errors[span.start..span.end].max() else never }
+  })
+
+  pulls = pulls_on(worst, List.filled(spans.size, 1.0))
+  for at, span in worst {
+    end = if at + 1 < spans.size { span.end } else { errors.size }
+    for step in span.start..end {
+      errors[step] += reading_errors[step] + max(span.total, pulls[at])
+    }
+  }
+
+  errors
+}
+
 // Returns the size of the largest mean ratio that bends each span, allowing for its distance.
 fn pulls_on(spans: [Span], span_weights: [F64]) -> List<F64> {
   proved require span_weights.size == spans.size

@@ -12,6 +12,7 @@
 
 import math
 import ./bounded { Corridor }
+import ./decimals
 import ./float_error
 import ./running_sum { RunningSum }
 import ./span_fit
@@ -116,12 +117,22 @@ pub fn additive_path(
   // Each span's movements are measured from its own smallest reading. Any larger level, or one for
   // the whole indicator, could swamp both them and the span's total.
   var movements = List.filled(indicator.size, 0.0), rises = List.filled(spans.size, 0.0)
-  var level_before = 0.0
+  var reading_errors = List.filled(indicator.size, 0.0), level_before = 0.0
   for at, span in spans {
     level = indicator[span.start..span.end].min_by(value => value.abs()) else never
     end = if at + 1 < spans.size { span.end } else { indicator.size }
-    for step in span.start..end { movements[step] = indicator[step] - level }
-    if at > 0 { rises[at] = level - level_before }
+    for step in span.start..end {
+      movement = decimals.difference(indicator[step], level)
+      movements[step] = movement.value
+      reading_errors[step] = movement.error
+    }
+
+    if at > 0 {
+      rise = decimals.difference(level, level_before)
+      rises[at] = rise.value
+      reading_errors[span.start] += rise.error
+    }
+
     level_before = level
   }
 
@@ -149,7 +160,8 @@ pub fn additive_path(
     path = bounded.best_path(spans, steps, rises, corridor)
   }
 
-  corridor.cut(path, spans)
+  errors = float_error.with_readings(take path.errors, spans, reading_errors)
+  corridor.cut(FloatPath { values: take path.values, errors }, spans)
 }
 
 // Returns the path that itself changes least.

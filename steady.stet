@@ -6,6 +6,7 @@
 // here returns none then, and also if floats can't tell the gap from 1.
 
 import math { ExactSum }
+import ./decimals { error_in }
 
 // The last frozen step and its value, with the guide period's steps, start..end, and its total.
 pub data Guide { step: Size, published: Int, start: Size, end: Size, total: Int } where start < end
@@ -37,15 +38,20 @@ pub fn additive_value(guide: Guide, indicator: [F64]) -> F64? {
   proved require guide.fits_in(indicator.size)
   claim if result is some(value) { is_within_one(value, guide.published) }
 
-  // The readings' level cancels out, and they may cancel the total too, so nothing is rounded yet.
+  // The readings' level cancels out, and they may cancel the total too, so the sum is exact.
   var sum = ExactSum(), error = 0.0
   sum.add(F64(guide.total >> 32).ldexp(32))
   sum.add(F64(u32.wrap(guide.total)))
   own = indicator[guide.step]
   for reading in indicator[guide.start..guide.end] {
-    sum.add(own)
-    sum.add(-reading)
-    error += error_in(own) + error_in(reading)
+    if decimals.short_difference(own, reading) is some(lead) {
+      sum.add(lead)
+      error += error_in(lead)
+    } else {
+      sum.add(own)
+      sum.add(-reading)
+      error += error_in(own) + error_in(reading)
+    }
   }
 
   length = F64(guide.end - guide.start)
@@ -73,11 +79,6 @@ pub fn ratio(guide: Guide, indicator: [F64]) -> Ratio? {
 fn is_near(value: F64, published: Int, other_error: F64 = 0.0) -> Bool {
   gap = (value - F64(published)).abs()
   gap < 1.0 and gap + 3.0 * F64.epsilon() * value.abs() + other_error < 1.0
-}
-
-// A whole reading is taken to be exact.
-fn error_in(reading: F64) -> F64 {
-  if reading == reading.trunc() { 0.0 } else { F64.epsilon() * reading.abs() }
 }
 
 pub spec fn is_within_one(value: F64, published: Int) -> Bool {
