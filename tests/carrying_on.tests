@@ -103,10 +103,21 @@ test "a partly frozen period is guided by its whole total, and shares out just t
   expect after([1], [week], 0, from_sunday).sum() == 499
 }
 
+test "provisional steps keep the overall ratio of a last period that's partly frozen" {
+  expect after(usual_week[..5], [week], 7, weeks_of_readings(2)) == [0, 0] + usual_week
+}
+
+test "provisional steps keep the last period's overall difference, unless it's frozen whole" {
+  periods = [Period { length: 4, total: 102 }]
+  readings = [1.0, 2.0, 3.0, 4.0, 5.0, 20.0]
+  expect denton.spread(periods, readings, :additive, [30, 31], 2, ceiling: 40).values
+    == [30, 31, 22, 19, 28, 40]
+  expect denton.spread(periods, readings, :additive, [30, 31, 22, 19], 2, ceiling: 40).values
+    == [30, 31, 22, 19, 20, 35]
+}
+
 // README.md gives this as a limit.
-test "the rounded remainder that's left to a period's tiny steps is followed" {
-  expect after(usual_week[..5], [week], 7, weeks_of_readings(2))
-    == [0, 0, -20, -20, -20, -20, -20, 0, 0]
+test "benchmarked steps follow the rounded remainder that's left to a period's tiny steps" {
   expect after(usual_week[..6], [week, week], 0, weeks_of_readings(2))
     == [0, 45, 82, 109, 127, 137, 0, 0]
 }

@@ -45,6 +45,14 @@ test "a series starts afresh just above 1.75, and carries on just below it" {
   expect carried_on[..4] == [110, 761, 107, 107] and carried_on[30] == 93
 }
 
+test "publishing provisional values doesn't make the days swing" {
+  values = publish_each(two_years(30_300, 30_000), [15; 24])
+  expect values[..45] == [1010; 45]
+  expect values[45..60]
+    == [1006, 1003, 1000, 997, 994, 992, 990, 988, 986, 984, 984, 982, 982, 981, 981]
+  expect values[60..] == [1000; 675]
+}
+
 // Returns 100 periods of uneven length, and their readings, which peak on the same few days in
 // each. After the first, each total is what `steady` gives for its readings.
 fn settled_bills(edit rng: random.Rng, steady: fn(Int) -> Int) -> (List<Period>, List<Int>) {
