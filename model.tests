@@ -66,6 +66,14 @@ pub fn ExactPath.floats(self) -> List<F64> {
   })
 }
 
+// Replaces the last values with these, which share a positive denominator.
+pub fn ExactPath.end_with(edit self, values: [Fraction]) {
+  first = values.first() else return
+  kept = @numerators[..@numerators.size - values.size].map(each => each.mul(first.denominator))
+  @numerators = kept + values.map(value => value.numerator.mul(@denominator))
+  @denominator = @denominator.mul(first.denominator)
+}
+
 // Rounds the steps in start..end. Each takes the whole number on whichever side of it leaves the
 // running sum nearer the path's. On a tie that's the side toward zero, so the unit is left for
 // later.

@@ -1,6 +1,6 @@
 // Publishing after each bill mustn't make the figures swing.
 
-import denton { Adjustment, Period }
+import denton { Adjustment, Method, Period }
 import random
 
 // Spreads one period, then two, and so on, each time freezing all the values of the call before.
@@ -79,5 +79,32 @@ test "publishing after each bill settles at the totals' ratio, wherever the read
   values = publish_each(periods, [0; 100], readings.map(reading => F64(reading)))
   for step in values.size * 3 / 4..values.size {
     expect (values[step] - ratio * readings[step]).abs() <= 2 * readings[step]
+  }
+}
+
+// The first bill's provisional values disturb the second period, and that's the end of it.
+test "publishing provisional values after each bill settles by the third, with any method" (
+  seed: Int,
+) {
+  method = each(Method.no_indicator, Method.proportional, Method.additive)
+  var rng = random.new(seed)
+  level = rng.between(-100_000, 100_000)
+  (bills, readings) = settled_bills(edit rng, reading => steady_value(method, level, reading))
+  periods = bills[..12]
+  unfinished = bills[1..13].map(next => rng.between(1, next.length - 1))
+  floats = readings.map(reading => F64(reading))
+  indicator = if method is :no_indicator { none } else { some(floats[..]) }
+  adjustment: Adjustment = if method is :additive { :additive } else { :proportional }
+  values = publish_each(periods, unfinished, indicator, adjustment)
+  for step in periods[0].length + periods[1].length..values.size {
+    expect values[step] == steady_value(method, level, readings[step])
+  }
+}
+
+fn steady_value(method: Method, level: Int, reading: Int) -> Int {
+  match method {
+    :no_indicator => level
+    :proportional => level * reading
+    :additive | :additive_fallback(_) => level + reading
   }
 }

@@ -1,7 +1,7 @@
 // Gives the exact model the arguments that `spread` takes.
 
 import denton { Adjustment, Period }
-import ../model { Band, Constraint, ExactPath }
+import ../model { Band, Constraint, ExactPath, Fraction }
 
 pub fn totals_of(periods: [Period]) -> List<Constraint> {
   var totals = List<Constraint>(), start = 0
@@ -23,6 +23,7 @@ pub fn exact_path(
   (weights, offsets) = weights_and_offsets(readings, adjustment)
   constraints = constraints_of(periods, readings, adjustment, frozen)
   var path = model.exact_path(constraints, weights, offsets)
+  path.end_with(overall_values(periods, frozen, weights, offsets))
   for at, value in frozen { path.numerators[at] = path.denominator.mul_int(value) }
   path
 }
@@ -41,6 +42,7 @@ pub fn exact_path_within(
   end = max(frozen.size, periods.sum(period => period.length))
   band = Band { start: frozen.size, end, floor, ceiling }
   var path = model.exact_path_within(band, constraints, weights, offsets)
+  path.end_with(overall_values(periods, frozen, weights, offsets))
   for at in end..readings.size {
     bound = Band { ..band, end: readings.size }.passed_by(path, at) else continue
     path.numerators[at] = path.denominator.mul_int(bound)
@@ -59,7 +61,27 @@ pub fn best_path(
 ) -> List<F64> {
   (weights, offsets) = weights_and_offsets(readings, adjustment)
   path = model.best_path(constraints_of(periods, readings, adjustment, frozen), weights, offsets)
-  frozen.map(value => F64(value)) + path[frozen.size..]
+  overall = overall_values(periods, frozen, weights, offsets).map(value => {
+    value.numerator.divide_to_float(value.denominator) else panic("too large")
+  })
+
+  frozen.map(value => F64(value)) + path[frozen.size..path.size - overall.size] + overall
+}
+
+// Returns the provisional values if the last period is frozen in part but not whole, or else none
+// of them.
+fn overall_values(
+  periods: [Period],
+  frozen: [Int],
+  weights: [F64],
+  offsets: [F64],
+) -> List<Fraction> {
+  last = copy totals_of(periods).last() else return []
+  if not (last.start < frozen.size < last.end) { return [] }
+  List.filled_by(
+    weights.size - last.end,
+    at => model.steady_gap(last, last.end + at, 0, weights, offsets),
+  )
 }
 
 fn is_proportional(readings: [F64], adjustment: Adjustment) -> Bool {

@@ -73,3 +73,26 @@ test "the readings before the guide period change nothing that follows" (
   expect with_history.values[older.size..]
     == denton.spread(periods, readings, adjustment, [last], 3).values
 }
+
+test "provisional steps keep a partly frozen period's overall ratio or difference, however extreme" (
+  seed: Int,
+) {
+  var rng = random.new(seed)
+  positive = [5e-324, 1e-300, 1.0, 3.0, 1e17, 2e17, F64.max_value() / 2.0, F64.max_value()]
+  choices = each(
+    copy positive[..],
+    positive.flat_map(reading => List.filled_by(2, at => reading * F64(1 - 2 * at))),
+  )
+  adjustment = each(Adjustment.all)
+
+  // Only the last frozen reading and the open one shape the firm values, and those are ordinary.
+  frozen = List.filled(rng.between(1, 4), 0)
+  periods = [Period { length: frozen.size + 1, total: rng.between(-1000, 1000) }]
+  readings = frozen[1..].map(_ => rng.choice(choices) else never)
+    + [1.0, 2.0]
+    + List.filled_by(6, _ => rng.choice(choices) else never)
+  limit = 1_000_000_000
+  values = denton.spread(periods, readings, adjustment, frozen, 6, -limit, limit).values
+  expected = reference.exact_path_within(periods, readings, adjustment, frozen, -limit, limit)
+  for step, value in expected.floats() { expect (F64(values[step]) - value).abs() < 1.0 }
+}
