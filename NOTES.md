@@ -11,9 +11,9 @@ None.
 5. A value that's neither published nor backed by a total is marked provisional.
 6. Every value that I haven't published is within my floor and ceiling, however large the numbers are.
 7. A total is refused for the bounds exactly when no whole numbers inside them could meet it.
-8. Apart from rounding, no other series that meets my totals, with its benchmarked steps inside my bounds, follows my indicator's movements better. Where it starts afresh, the change from the last frozen step doesn't count.
+8. Apart from rounding, no other series that meets my totals, with its benchmarked steps inside my bounds, follows my indicator's movements better. Where it starts afresh, the change from the last frozen step doesn't count. Nor do provisional steps that keep an overall ratio or difference.
 9. Where all my totals keep one ratio to the indicator, and no bound holds a benchmarked step back, publishing up to the end of a period changes none of the later figures. With additive adjustment or a fallback, that's one difference.
-10. The series never carries on from a number that's 1 or more from my last published value.
+10. The series never carries on from a number that's 1 or more from my last published value. A series that starts afresh doesn't carry on from it at all.
 11. The grain changes no benchmarked value, no status, and not the method that's reported.
 12. No value moves by as much as a whole grain from the one that I'd get without it.
 13. If my totals settle at one ratio, and no bound holds a step back, then publishing once after each bill settles at that ratio too, apart from rounding.
@@ -31,7 +31,8 @@ Floats limit rules 8 to 10 and 14, as README.md says under Accuracy.
 - If totals are so large that floats miss whole units, the period's largest value makes up the difference. What a bound stops it from taking goes to the next largest.
 - Of frozen history, only the last value, its reading, and its guide period's total and readings affect the shape of what follows. The earlier values count only toward their periods' totals.
 - A proportional series starts afresh if its open steps' shares add up to more than 1.75 times the sum of their squares. Exactly 1.75 in decimals isn't more. The bounds play no part in that choice.
-- An extreme reading in frozen history doesn't get an ordinary series refused.
+- If the last period is frozen in part but not whole, provisional steps keep its overall ratio, difference or share, from its whole total and all of its readings. That changes no firm value.
+- An extreme reading in frozen history doesn't get an ordinary series refused, unless it's part of an overall ratio or difference that provisional steps keep.
 - A steady value is used even if the guide period's readings are all tiny for its total. A total of 1 over four readings of 10⁻³⁰⁰, published as 0 0 1 0 and followed by a reading of 1, is refused as `:out_of_range`, just as it is with nothing frozen.
 - A gap from the steady value that's 1 in decimals counts as 1, though the readings were rounded as they became floats. With additive adjustment, at most 1/16 is allowed for that.
 - The unfinished period's readings change no firm value, unless they cause a fallback. However large a provisional step's reading is, it changes no other step's unrounded value, and between a floor and a ceiling it causes no refusal.

@@ -28,11 +28,11 @@ pub fn Corridor.is_left_by(self, path: FloatPath, spans: [Span]) -> Bool {
   false
 }
 
-// Cuts each value after the spans to the limit that it passes, if any.
-pub fn Corridor.cut(self, take path: FloatPath, spans: [Span]) -> FloatPath {
+// Cuts each value in the corridor to the limit that it passes, if any.
+pub fn Corridor.cut(self, take path: FloatPath) -> FloatPath {
   claim result.values.size == path.values.size
 
-  for step in (spans.last()?.end else 0)..path.values.size {
+  for step in @start..path.values.size {
     value = path.values[step]
     if value < @limits.low or value > @limits.high {
       path.values[step] = if value < @limits.low { @limits.low } else { @limits.high }
@@ -67,10 +67,7 @@ pub fn best_path(spans: [Span], steps: [Step], rises: [F64], corridor: Corridor)
       for step in steps[span.end..] { fit.values.push(step.at(fit.last_ratio)) }
     }
 
-    for step, estimate in fit.values {
-      path.values[span.start + step] = estimate.value
-      path.errors[span.start + step] = estimate.error
-    }
+    for step, estimate in fit.values { path.set(span.start + step, estimate) }
   }
 
   path

@@ -12,6 +12,7 @@ import ./afresh
 import ./bounded { Corridor }
 import ./bounds { Bounds }
 import ./multiples
+import ./overall
 import ./rounding
 import ./smoothing { FloatPath, Span }
 import ./steady { Guide }
@@ -117,7 +118,8 @@ Refusal is Shown {
 // on would make later figures swing, a proportional series starts afresh. README.md has both rules.
 //
 // `unfinished` is the number of steps after the last period, which have no total yet. They keep the
-// latest ratio to the indicator, or the latest difference from it.
+// latest ratio to the indicator, or the latest difference from it. If the last period is frozen in
+// part, they keep its overall ratio or difference.
 //
 // No value that isn't frozen is below `floor` or above `ceiling`. The benchmarked values are the
 // best that those allow, and a provisional one is cut to the bound that it would pass.
@@ -445,6 +447,37 @@ fn spans_of(periods: [Period], frozen: [Int], steady_value: F64? = none) -> List
 
 // Returns the unrounded path, and how it was found.
 fn find_path(
+  periods: [Period],
+  frozen: [Int],
+  size: Size,
+  indicator: [F64]?,
+  adjustment: Adjustment,
+  bounds: Bounds,
+) -> (FloatPath, Method) {
+  proved require none_empty(periods)
+    and max(frozen.size, steps_in(periods)) <= size <= Size.max_items()
+  proved require if indicator is some(readings) { readings.size == size }
+
+  var (path, method) = smoothest_path(periods, frozen, size, indicator, adjustment, bounds)
+  finished = periods.sum(period => period.length)
+
+  // The last period is frozen in part, and provisional steps follow it.
+  if guide_of(periods, frozen) is some(guide)
+      and guide.end == finished
+      and frozen.size < finished < size {
+    match indicator {
+      none => overall.keep_share(edit path, guide)
+      some(readings) if method is :proportional => overall.keep_ratio(edit path, guide, readings)
+      some(readings) => overall.keep_difference(edit path, guide, readings)
+    }
+  }
+
+  (Corridor { start: max(frozen.size, finished), limits: bounds.limits() }.cut(path), method)
+}
+
+// Returns the path that meets the totals inside the bounds, and then keeps its latest ratio or
+// difference, whatever the bounds are.
+fn smoothest_path(
   periods: [Period],
   frozen: [Int],
   size: Size,

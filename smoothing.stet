@@ -8,7 +8,7 @@
 // so their heights come from a tridiagonal system. Each hat has its peak to itself, which keeps
 // that system well conditioned whatever the weights are.
 //
-// If that path leaves the corridor, bounded.stet finds the best one that doesn't.
+// If that path leaves the corridor within the spans, bounded.stet finds the best one that doesn't.
 
 import math
 import ./bounded { Corridor }
@@ -26,6 +26,13 @@ pub data Span { start: Size, end: Size, total: F64 } where start < end
 
 // The unrounded values, and an estimate of how far floats may have put each from the exact one.
 pub data FloatPath { values: List<F64>, errors: List<F64> } where values.size == errors.size
+
+pub fn FloatPath.set(edit self, step: Size, estimate: span_fit.Estimate) {
+  require step < @values.size
+
+  @values[step] = estimate.value
+  @errors[step] = estimate.error
+}
 
 pub spec fn fit_in(spans: [Span], size: Int) -> Bool {
   every span in spans { span.end <= size }
@@ -75,7 +82,7 @@ pub fn proportional_path(
   }
 
   if first_ratio is not none { path.values[first.start] = first.total }
-  corridor.cut(path, spans)
+  path
 }
 
 // Returns the indicator as weights, in units of 2^power, and sets the first span to give
@@ -161,7 +168,7 @@ pub fn additive_path(
   }
 
   errors = float_error.with_readings(take path.errors, spans, reading_errors)
-  corridor.cut(FloatPath { values: take path.values, errors }, spans)
+  FloatPath { values: take path.values, errors }
 }
 
 // Returns the path that itself changes least.
@@ -176,7 +183,7 @@ pub fn even_path(spans: [Span], size: Size, corridor: Corridor = Corridor {}) ->
     path = bounded.best_path(spans, steps, rises, corridor)
   }
 
-  corridor.cut(path, spans)
+  path
 }
 
 // `gross` is the same spans, each with the size of all that its total was worked out from. A span's

@@ -2,11 +2,12 @@
 //
 // Its steady value is what it would get if its guide period's whole total were spread at one ratio
 // to the indicator, or at one difference from it. Rounding moves a value by less than 1, so a
-// steady value that's 1 or more from the published one can't be what was rounded. Each function
-// here returns none then, and also if floats can't tell the gap from 1.
+// steady value that's 1 or more from the published one can't be what was rounded. There's no guess
+// then, nor if floats can't tell the gap from 1.
 
 import math { ExactSum }
 import ./decimals { error_in }
+import ./span_fit { Estimate }
 
 // The last frozen step and its value, with the guide period's steps, start..end, and its total.
 pub data Guide { step: Size, published: Int, start: Size, end: Size, total: Int } where start < end
@@ -25,11 +26,14 @@ pub fn Ratio.times(self, reading: F64) -> F64 {
 // with a tie, that's allowed for only so far, or a high level would put every gap in doubt.
 const max_reading_error = 0.0625
 
+// A steady value has been rounded up to six times, by half an epsilon each.
+pub const rounding_error = 3.0 * F64.epsilon()
+
 // Returns the steady value with no indicator.
 pub fn even_value(guide: Guide) -> F64? {
   claim if result is some(value) { is_within_one(value, guide.published) }
 
-  value = F64(guide.total) / F64(guide.end - guide.start)
+  value = guide.even_share()
   if is_near(value, guide.published) { value } else { none }
 }
 
@@ -38,25 +42,8 @@ pub fn additive_value(guide: Guide, indicator: [F64]) -> F64? {
   proved require guide.fits_in(indicator.size)
   claim if result is some(value) { is_within_one(value, guide.published) }
 
-  // The readings' level cancels out, and they may cancel the total too, so the sum is exact.
-  var sum = ExactSum(), error = 0.0
-  sum.add(F64(guide.total >> 32).ldexp(32))
-  sum.add(F64(u32.wrap(guide.total)))
-  own = indicator[guide.step]
-  for reading in indicator[guide.start..guide.end] {
-    if decimals.short_difference(own, reading) is some(lead) {
-      sum.add(lead)
-      error += error_in(lead)
-    } else {
-      sum.add(own)
-      sum.add(-reading)
-      error += error_in(own) + error_in(reading)
-    }
-  }
-
-  length = F64(guide.end - guide.start)
-  value = sum.value() / length
-  if is_near(value, guide.published, min(error / length, max_reading_error)) { value } else { none }
+  Estimate { value, error } = guide.at_overall_difference(indicator, indicator[guide.step])
+  if is_near(value, guide.published, min(error, max_reading_error)) { value } else { none }
 }
 
 // Returns the ratio that gives the steady value, for proportional adjustment.
@@ -66,19 +53,54 @@ pub fn ratio(guide: Guide, indicator: [F64]) -> Ratio? {
     is_within_one(found.times(indicator[guide.step]), guide.published)
   }
 
-  readings = indicator[guide.start..guide.end]
+  found = guide.overall_ratio(indicator)
+  if is_near(found.times(indicator[guide.step]), guide.published) { found } else { none }
+}
+
+pub fn Guide.even_share(self) -> F64 { F64(@total) / F64(@end - @start) }
+
+// Returns the period's whole total over all of its readings.
+pub fn Guide.overall_ratio(self, indicator: [F64]) -> Ratio {
+  proved require @end <= indicator.size
+
+  readings = indicator[@start..@end]
   largest = readings.max() else never
   (_, power) = largest.frexp()
   var weight = ExactSum()
   for reading in readings { weight.add(reading.ldexp(-power)) }
-  found = Ratio { value: F64(guide.total) / weight.value(), power }
-  if is_near(found.times(indicator[guide.step]), guide.published) { found } else { none }
+  Ratio { value: F64(@total) / weight.value(), power }
 }
 
-// A steady value has been rounded up to six times, by half an epsilon each. A NaN isn't near.
+// Returns the value for a reading of `own`, at the one difference that would meet the period's
+// whole total. The error is just what comes from readings that aren't whole.
+pub fn Guide.at_overall_difference(self, indicator: [F64], own: F64) -> Estimate {
+  proved require @end <= indicator.size
+
+  // The readings' level cancels out, and they may cancel the total too, so the sum is exact. It's
+  // scaled down, since it could overflow where its mean doesn't.
+  scale = 1.0.ldexp(-64)
+  var sum = ExactSum(), error = 0.0
+  sum.add(scale * F64(@total >> 32).ldexp(32))
+  sum.add(scale * F64(u32.wrap(@total)))
+  for reading in indicator[@start..@end] {
+    if decimals.short_difference(own, reading) is some(lead) {
+      sum.add(scale * lead)
+      error += error_in(lead)
+    } else {
+      sum.add(scale * own)
+      sum.add(scale * -reading)
+      error += error_in(own) + error_in(reading)
+    }
+  }
+
+  length = F64(@end - @start)
+  Estimate { value: sum.value() / length / scale, error: error / length }
+}
+
+// A NaN isn't near.
 fn is_near(value: F64, published: Int, other_error: F64 = 0.0) -> Bool {
   gap = (value - F64(published)).abs()
-  gap < 1.0 and gap + 3.0 * F64.epsilon() * value.abs() + other_error < 1.0
+  gap < 1.0 and gap + rounding_error * value.abs() + other_error < 1.0
 }
 
 pub spec fn is_within_one(value: F64, published: Int) -> Bool {

@@ -69,7 +69,7 @@ test "extreme numbers are either spread exactly or refused as too large" (steps:
 test "near an Int's limit, a series is refused just when its exact values don't fit" {
   adjustment = each(Adjustment.all)
   var rng = random.new(1), refusals = 0
-  for _ in 0..300 {
+  for _ in 0..400 {
     periods = List.filled_by(rng.between(1, 4), _ => {
       Period { length: rng.between(1, 4), total: Int.wrap(rng.next()) }
     })

@@ -1,0 +1,48 @@
+// Gives the steps after a guide period its overall ratio to the indicator, or its overall
+// difference. Each function replaces that part of a path.
+//
+// That's for a last period that's partly frozen. Its open steps have to make up for whatever the
+// frozen ones missed, so the latest ratio overshoots, and publishing it would start a swing.
+
+import ./decimals
+import ./smoothing { FloatPath }
+import ./span_fit { Estimate, noise }
+import ./steady { Guide }
+
+pub fn keep_share(edit path: FloatPath, guide: Guide) {
+  claim path.values.size == (old path).values.size
+
+  value = guide.even_share()
+  for step in guide.end..path.values.size {
+    path.set(step, Estimate { value, error: noise * value.abs() })
+  }
+}
+
+pub fn keep_ratio(edit path: FloatPath, guide: Guide, indicator: [F64]) {
+  proved require guide.end <= indicator.size == path.values.size
+  claim path.values.size == indicator.size
+
+  ratio = guide.overall_ratio(indicator)
+  for step in guide.end..indicator.size {
+    value = ratio.times(indicator[step])
+    path.set(step, Estimate { value, error: steady.rounding_error * value.abs() })
+  }
+}
+
+pub fn keep_difference(edit path: FloatPath, guide: Guide, indicator: [F64]) {
+  proved require guide.end <= indicator.size == path.values.size
+  claim path.values.size == indicator.size
+
+  // The difference may be huge and cancel a reading. So the smallest value is worked out in full,
+  // and the others are measured from it.
+  difference = guide.at_overall_difference(indicator, 0.0).value
+  level = indicator[guide.end..].min_by(reading => (reading + difference).abs()) else return
+  base = guide.at_overall_difference(indicator, level)
+  for step in guide.end..indicator.size {
+    movement = decimals.difference(indicator[step], level)
+    path.set(step, Estimate {
+      value: base.value + movement.value,
+      error: base.error + movement.error + noise * (base.value.abs() + movement.value.abs()),
+    })
+  }
+}
