@@ -1,0 +1,39 @@
+// Times long periods whose totals are at or next to a bound, in a built program. Each has to take
+// about as long as the same problem does with that bound taken off every step.
+
+import denton { Period }
+
+// A problem with a bound at 0.
+data Case { length: Int, totals: List<Int>, floor: Int? = none, ceiling: Int? = none }
+
+// Returns the values with `level` added to every step and to the bounds, and the time they took.
+fn Case.raised_by(self, level: Int) -> (List<Int>, Duration) {
+  periods = @totals.map(total => Period { length: @length, total: total + level * @length })
+  floor = @floor.map(bound => bound + level)
+  ceiling = @ceiling.map(bound => bound + level)
+  started = Clock.monotonic()
+  values = denton.spread(periods, floor: floor, ceiling: ceiling).values
+  (values, Clock.monotonic() - started)
+}
+
+// A busy machine can slow any one run, so it gets a few tries.
+fn Case.check_time(self, level: Int) {
+  for _ in 0..3 {
+    (at_zero, raised) = (@raised_by(0).1, @raised_by(level).1)
+    Console.print("{@totals} by {@length}: {at_zero} at 0, and {raised} at {level}")
+    if raised < at_zero * 2 + 200ms { return }
+  }
+
+  panic("that's too slow")
+}
+
+fn main() {
+  idle = Case { length: 35_040, totals: [175_200, 0, 0], floor: 0 }
+  if idle.raised_by(3).0 != idle.raised_by(0).0.map(value => value + 3) {
+    panic("a floor of 3 gives another shape")
+  }
+
+  idle.check_time(3)
+  Case { length: 105_120, totals: [525_600, 0, 0], floor: 0 }.check_time(3)
+  Case { length: 100_000, totals: [-1, 0], floor: -8669, ceiling: 0 }.check_time(12_002)
+}
