@@ -102,11 +102,25 @@ fn estimate_of(knot: F64) -> Estimate { Estimate { value: knot, error: noise * k
 // The knots' ratios, and each span's response to them.
 data Guess { knots: List<F64>, responses: List<Response> } where knots.size == responses.size + 1
 
+// A span whose total is next to a limit has nearly every step held, unless its knots are near that
+// limit too, and each round then only doubles the free ones. So a knot starts at a limit, if that's
+// nearer than 0 to the mean of the span before it. The first open span stands in where there's
+// none.
+fn Problem.starting_knot(self, at: Size) -> F64 {
+  proved require @is_sound() and at <= @spans.size
+
+  span = @spans[max(at - 1, 0)..].first_where(each => each.start >= @corridor.start) else return 0.0
+  length = F64(span.end - span.start)
+  totals = [0.0, @corridor.limits.low * length, @corridor.limits.high * length]
+  nearest = totals.min_by(total => (total - span.total).abs()) else never
+  nearest / @steps[span.start..span.end].sum(step => step.weight)
+}
+
 fn Problem.best_knots(self) -> List<Estimate> {
   proved require @is_sound()
   claim result.size == @spans.size + 1
 
-  knots = List.filled(@spans.size + 1, 0.0)
+  knots = List.filled_by(@spans.size + 1, at => @starting_knot(at))
   var guess = Guess { knots, responses: List.filled_by(@spans.size, at => @response(at, knots)) }
   for _ in 0..max_rounds {
     rows = guess.equations()

@@ -40,7 +40,10 @@ pub fn best(steps: [Step], total: F64, limits: Limits, left: Estimate, right: Es
   proved require not steps.is_empty()
   claim result.values.size == steps.size
 
-  var holds = List<F64?>.filled(steps.size, none)
+  // A total that's just at a limit holds every step there. Any that was left free would make the
+  // span seem to give way to its knots, when it can't.
+  forced = [limits.low, limits.high].first_where(limit => limit * F64(steps.size) == total)
+  var holds = List<F64?>.filled(steps.size, forced)
   loop {
     (ratios, response) = solve(steps, holds, total, left, right)
     if hold_more(edit holds, steps, ratios, total, limits) { continue }
@@ -74,6 +77,24 @@ fn Limits.on(self, side: Side) -> F64 {
   if side is :low { @low } else { @high }
 }
 
+// Whether the free steps are inside the limits. A path that runs along a limit other than 0 strays
+// over it by float error, which doesn't count. Holding those steps would only move the error to
+// others, for hundreds of rounds.
+fn is_inside(limits: Limits, holds: [F64?], steps: [Step], ratios: [Estimate]) -> Bool {
+  proved require holds.size == ratios.size == steps.size
+
+  low = limits.low - 2.0 * noise * limits.low.abs()
+  high = limits.high + 2.0 * noise * limits.high.abs()
+  for at, step in steps {
+    ratio = ratios[at].value
+    if holds[at] is none and (ratio < step.ratio_for(low) or ratio > step.ratio_for(high)) {
+      return false
+    }
+  }
+
+  true
+}
+
 // Does one round of holding. Returns false if no step needed it.
 fn hold_more(
   edit holds: List<F64?>,
@@ -85,6 +106,7 @@ fn hold_more(
   proved require holds.size == ratios.size == steps.size
   claim holds.size == steps.size
 
+  if is_inside(limits, holds, steps, ratios) { return false }
   var gates: List<Gate> = [Gate { position: -0.5, low: 0.0, high: 0.0 }]
   gates.reserve(steps.size + 1)
   for at, step in steps {
@@ -96,7 +118,6 @@ fn hold_more(
     })
   }
 
-  if not gates.any(gate => gate.low > 0.0 or gate.high < 0.0) { return false }
   gates.push(Gate { position: F64(steps.size) - 0.5, low: 0.0, high: 0.0 })
   string = taut_string.pull(gates)
   crossings = string[1..steps.size + 1]

@@ -22,6 +22,12 @@ test "a total at either limit holds every step there" {
   expect best([plain; 9], 9.0 * level, limits, knot(-40.0), knot(70.0)).near([level; 9])
 }
 
+test "a span whose total is at a limit doesn't give way, even to knots that are at it too" {
+  level = each(2.0, 5.0)
+  fit = best([plain; 9], 9.0 * level, Limits { low: 2.0, high: 5.0 }, knot(level), knot(level))
+  expect fit.response.left.stiffness == 2.0 and fit.response.coupling == 0.0
+}
+
 test "a huge knot gives the nearest step all that it can take, and is felt no further" {
   huge = knot(each(1e6, 1e40, 1e300))
   expect best([plain; 3], 300.0, from_zero, knot(0.0), huge).near([0.0, 0.0, 300.0])
