@@ -77,6 +77,30 @@ test "a gap of 1 counts as 1, whichever side of it decimal readings put the floa
   }
 }
 
+// The steady value is 2.05, and the next two are 2.25 each.
+test "a tie is seen after a steady value whose readings were worked out in floats" {
+  readings =
+    [-918, -917, -919, -917, -917, -919, -917, -919, -917, -917].map(tenths => F64(tenths) * 0.1)
+  expect after(
+    [-2, 4, 2, 3, 3, 3, -3, 2],
+    [Period { length: 6, total: 13 }],
+    4,
+    readings,
+    :additive,
+  ) == [2, 2]
+}
+
+// The first three readings cancel out, so the steady value is 0.25, and so is each later one.
+test "a tie is seen after a steady value, however widely its period's decimal readings range" (
+  one: i32,
+  other: i32,
+) {
+  tenths = [Int(one), other, -(Int(one) + other), 0, 0, 0, 0, 0]
+  readings = tenths.map(count => F64(count) / 10.0)
+  expect after([1, 0, 0, 0], [Period { length: 4, total: 1 }], 4, readings, :additive)
+    == [0, 0, 1, 0]
+}
+
 test "a gap that's just under 1 is told from 1, with small readings or huge whole ones" {
   periods = [Period { length: 1000, total: 1 }]
   frozen = List.filled(999, 0) + [1]
