@@ -495,7 +495,7 @@ fn smoothest_path(
 
   // No path carries on from a number that's 1 or more from the last published value.
   claim before smoothing.even_path(spans, _, _) { starts_near(spans, frozen) }
-  claim before smoothing.additive_path(spans, _, _) { starts_near(spans, frozen) }
+  claim before smoothing.additive_path(spans, _, _, _) { starts_near(spans, frozen) }
   claim before smoothing.proportional_path(spans, readings, first_ratio, _) {
     (starts_near(spans, frozen) or afresh.is_needed returned true)
       and if first_ratio is some(ratio) {
@@ -529,8 +529,9 @@ fn smoothest_path(
     return (smoothing.proportional_path(spans, readings, ratio, corridor), method)
   }
 
-  value = guide.map(found => steady.additive_value(found, readings)) else none
-  (smoothing.additive_path(spans_of(periods, frozen, value), readings, corridor), method)
+  estimate = guide.map(found => steady.additive_value(found, readings)) else none
+  spans = spans_of(periods, frozen, estimate?.value)
+  (smoothing.additive_path(spans, readings, estimate?.error else 0.0, corridor), method)
 }
 
 fn method_for(readings: [F64], adjustment: Adjustment) -> Method {

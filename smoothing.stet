@@ -112,10 +112,12 @@ fn weights_for(
   weights
 }
 
-// Returns the path whose difference from the indicator changes least.
+// Returns the path whose difference from the indicator changes least. `first_error` is the error in
+// the first span's total, if that's a steady value.
 pub fn additive_path(
   spans: [Span],
   indicator: [F64],
+  first_error: F64 = 0.0,
   corridor: Corridor = Corridor {},
 ) -> FloatPath {
   proved require fit_in(spans, indicator.size)
@@ -138,6 +140,8 @@ pub fn additive_path(
       rise = decimals.difference(level, level_before)
       rises[at] = rise.value
       reading_errors[span.start] += rise.error
+    } else {
+      reading_errors[span.start] += first_error
     }
 
     level_before = level

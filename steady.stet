@@ -37,13 +37,17 @@ pub fn even_value(guide: Guide) -> F64? {
   if is_near(value, guide.published) { value } else { none }
 }
 
-// Returns the steady value for additive adjustment.
-pub fn additive_value(guide: Guide, indicator: [F64]) -> F64? {
+// Returns the steady value for additive adjustment, with the error that its readings leave in it.
+pub fn additive_value(guide: Guide, indicator: [F64]) -> Estimate? {
   proved require guide.fits_in(indicator.size)
-  claim if result is some(value) { is_within_one(value, guide.published) }
+  claim if result is some(found) { is_within_one(found.value, guide.published) }
 
-  Estimate { value, error } = guide.at_overall_difference(indicator, indicator[guide.step])
-  if is_near(value, guide.published, min(error, max_reading_error)) { value } else { none }
+  found = guide.at_overall_difference(indicator, indicator[guide.step])
+  if is_near(found.value, guide.published, min(found.error, max_reading_error)) {
+    found
+  } else {
+    none
+  }
 }
 
 // Returns the ratio that gives the steady value, for proportional adjustment.
