@@ -458,6 +458,11 @@ fn find_path(
     and max(frozen.size, steps_in(periods)) <= size <= Size.max_items()
   proved require if indicator is some(readings) { readings.size == size }
 
+  // Provisional steps go by the method that's reported too.
+  claim if overall.keep_share called { result.1 is :no_indicator }
+  claim if overall.keep_ratio called { result.1 is :proportional }
+  claim if overall.keep_difference called { result.1 is :additive | :additive_fallback(_) }
+
   var (path, method) = smoothest_path(periods, frozen, size, indicator, adjustment, bounds)
   finished = periods.sum(period => period.length)
 
