@@ -1,7 +1,9 @@
 # Notes
 
 ## Open questions about the spec
-None.
+Rule 13 says that publishing once after each bill settles. In two cases it doesn't, and a cure would change answers that the ticket on swinging says stay as they are. So for now they stay, and README.md gives both as limits, under Publishing after each bill.
+- **Should provisional steps keep the overall ratio when the last period isn't frozen at all, but earlier ones are?** They keep the latest one, so publishing them with only some of the bills can swing without limit. Rule 13 is taken to mean publishing them with every bill, or with none.
+- **Should a series start afresh when its last frozen value is so small that rounding moves its ratio a long way?** It carries on. A last day that should be 1 can then be 2 and 0 in turn for ever, with the day before it at 1,645 and 355 where it should be 1,000. That's taken to be what rule 13 excuses as rounding.
 
 ## Rules that must always hold
 1. The fine values in each period add up exactly to its total.
@@ -11,7 +13,7 @@ None.
 5. A value that's neither published nor backed by a total is marked provisional.
 6. Every value that I haven't published is within my floor and ceiling, however large the numbers are.
 7. A total is refused for the bounds exactly when no whole numbers inside them could meet it.
-8. Apart from rounding, no other series that meets my totals, with its benchmarked steps inside my bounds, follows my indicator's movements better. Where it starts afresh, the change from the last frozen step doesn't count. Nor do provisional steps that keep an overall ratio or difference.
+8. Apart from rounding, no other series that meets my totals, with its benchmarked steps inside my bounds, follows my indicator's movements better. That leaves out the change from the last frozen step where the series starts afresh, and the change to the provisional steps where they keep an overall ratio or difference.
 9. Where all my totals keep one ratio to the indicator, and no bound holds a benchmarked step back, publishing up to the end of a period changes none of the later figures. With additive adjustment or a fallback, that's one difference.
 10. The series never carries on from a number that's 1 or more from my last published value. A series that starts afresh doesn't carry on from it at all.
 11. The grain changes no benchmarked value, no status, and not the method that's reported.

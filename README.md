@@ -37,7 +37,7 @@ Time is counted in steps, such as days or months, from 0 at the start of the fir
 | `indicator` | none | A finite number for every step, including frozen and unfinished ones. With none, the series is as level as it can be. |
 | `adjustment` | `:proportional` | `:proportional` preserves the indicator's rates of growth. `:additive` preserves its rises and falls. |
 | `frozen` | `[]` | The values that have been published, from step 0 on. They may end partway through a period. |
-| `unfinished` | 0 | The number of steps after the last period. They keep the latest ratio to the indicator, or the latest difference from it. |
+| `unfinished` | 0 | The number of steps after the last period. They keep the latest ratio to the indicator, or the latest difference from it. If the last period is partly frozen, they keep its overall one (see Publishing after each bill). |
 | `floor`, `ceiling` | none | The least and the most that a value may be, unless it's frozen. Each is one whole number, of either sign. They may be equal. |
 | `grain` | 1 | Provisional values are rounded to multiples of this whole number, such as 10 or 100. |
 
@@ -63,7 +63,7 @@ Or it fails with a `Refusal`, which prints as a sentence:
 
 Malformed input is reported first, with a bad grain after any other fault, then the first contradiction, and then the first total that's out of reach.
 
-Time and memory are linear. Ten million steps in 30-step periods take about half a second. Where bounds hold steps back, a million steps in such periods take about a second, and ten years of hours about a fifth of one. Longer periods then take somewhat longer for each step. Nothing limits the number of steps but memory, so check lengths that come from strangers.
+Time and memory are linear. Ten million steps in 30-step periods take about half a second. Where bounds hold steps back, a million steps in such periods take about half a second, and ten years of hours about a tenth of one. Longer periods then take somewhat longer for each step, whatever the bound is. Nothing limits the number of steps but memory, so check lengths that come from strangers.
 
 ## A floor and a ceiling
 Gas can't be un-burned, so give it a floor of zero:
@@ -84,7 +84,7 @@ fn main() {
 ```
 Bounds work with every method, and never change which is used. A value may equal a bound.
 - **Benchmarked steps** follow the best of all the paths that meet the totals inside the bounds. So a bound reshapes the neighboring periods too, and a step that was outside it needn't end up on it. A path that's inside the bounds already is left as it is.
-- **Provisional steps** keep the latest ratio or difference, from the last step before them as the bounds left it, unrounded. Each that would pass a bound is cut to it before rounding, which changes no other step's unrounded value.
+- **Provisional steps** keep the latest ratio or difference, from the last step before them as the bounds left it, unrounded. After a partly frozen period they keep its overall one, which takes no notice of the bounds. Each that would pass a bound is cut to it before rounding, which changes no other step's unrounded value. That holds however large its reading is, so between a floor and a ceiling, a provisional reading may be the largest float.
 - **Frozen values** may be outside the bounds, and come back unchanged. The steady value (see below) takes no notice of the bounds either.
 
 They have limits:
@@ -115,7 +115,7 @@ Each provisional value becomes the multiple that's nearest to the whole number y
 - **Each value is rounded alone,** so equal values stay equal, but their sum can drift. With a grain of 10, 25 25 25 becomes 30 30 30.
 
 ## Carrying on from frozen values
-The last frozen value was rounded, so the package guesses what it was before, by one rule for every method:
+The last frozen value was rounded, so the package guesses what it was before. Except where the next section's rules apply, there's one rule for every method:
 1. Its *guide period* is the period that it's in, or the last period if it's in the unfinished one.
 2. Its *steady value* is what it would get, unrounded, from spreading the guide period's whole total at one ratio to the indicator. With additive adjustment or a fallback that's at one difference from the indicator, and with no indicator it's an even share.
 3. If the steady value is less than 1 from the published value, the series carries on from the steady value, in benchmarked and provisional steps alike.
@@ -127,15 +127,36 @@ The frozen values come back unchanged. Totals and contradictions go by them, so 
 
 The rule has limits:
 - **With no period, a rounded 0 still misleads.** A frozen 0 with readings of 0.001 1 1 is followed by 0 0.
-- **Freezing all but a period's tiny steps leaves them a rounded remainder, which the path then follows.** Freeze only the five weekdays above, and the weekend has to add up to 0, so the next weekdays are -20 each while provisional. Publish such periods whole.
+- **Freezing all but a period's tiny steps leaves them a rounded remainder, which benchmarked steps then follow.** Freeze all but the Sunday above, and it has to be 0, so the next weekdays are 45 82 109 127 137 once their total of 500 is in. Publish such periods whole.
 - **The steady value is a guess.** It ignores any trend within the guide period, so where the totals don't keep one ratio, publishing can still change later figures.
 - **A guide period whose readings are all tiny for its total has a huge ratio,** which is carried on even from a published 0. As with nothing frozen, that can give huge values or `:out_of_range`.
+
+## Publishing after each bill
+A period that starts too high has to end too low, to meet its total. If that's published, the next starts too low, and the swing can grow each time. Two rules stop that. So if your totals settle at one ratio to the indicator, and no bound holds a step back, then publishing once after each bill settles at that ratio too, apart from rounding. Publish provisional values with every bill, or with none.
+
+**A proportional series starts afresh where its readings come early.**
+1. The *open steps* are the unfrozen steps of the first period that has any. The unfinished period doesn't count.
+2. An open step's *share* is the sum of the readings from it to that period's end, over the sum for all the open steps.
+3. If the shares add up to more than 1.75 times the sum of their squares, the series takes the best path, inside any bounds, without counting the change from the last frozen step. Frozen values still count toward their totals.
+4. Otherwise, or if floats can't tell, it carries on as above.
+
+Take a frozen 110 with a reading of 1, and then a month with a reading of 8 and 29 readings of 1. A total of 3,700 gives 800, and then 100 each day. With 7 in place of 8, and 3,600, the series carries on, and the month runs from 761 107 107 down to 93.
+
+**If the last period is frozen in part but not whole, provisional steps keep its overall ratio.** That's its whole total over all its readings, frozen ones included. With additive adjustment or a fallback it's the overall difference, and with no indicator an even share. They're then cut to the bounds, rounded and taken to the grain as usual. This changes no firm value.
+
+The rules have limits:
+- **Each can leave a jump at a boundary,** after the last frozen step or before the first provisional one.
+- **An extreme reading counts toward the overall ratio or difference, even if it's frozen.** A huge one can make the provisional values 0, or with additive adjustment `:out_of_range`.
+- **Freezing a period whole, and then in a later call the provisional values that follow it, can still swing.** Take months of 30 steps, with totals of 30,300 and then 30,000. If 15 provisional days are published that way, month 24 ends with -26,738,634.
+- **So can publishing provisional values with only some of the bills.** With 20 days after every second bill, that month ends with -3,470.
+- **Rounding a period's last value can keep up a swing,** of up to about 2 in that value. That's a lot if it's tiny. With readings of 5, then 28 of 1, then 0.001, and totals of 66,002 and then 33,001, months that should end 1000 1 end 1645 2 and 355 0 in turn. Use a smaller unit.
 
 ## Accuracy
 The totals, the bounds and the refusals for them are exact at any size. The path is found in floats, so its error is about 1 part in 10¹³ of the values' sum, or of the sum of an additive indicator's movements if that's larger.
 - **Ties.** A running sum that's within its estimated float error of a half, and at most 1/16 from it, is rounded as a tie, so its unit goes to the later step. A level period comes out just as exact fractions would give it, while its total times its length is under 10¹⁴. The estimate grows with the square root of a period's length, and passes 1 part in 10¹³ at about 10,000 steps.
+- **Decimal readings.** A tie in your decimals is a tie. With additive adjustment, adding one whole number to every reading changes no value while the readings have **at most 15 digits,** when they're all written to the same number of places, or are whole numbers up to 2⁵³. Longer ones, such as the 0.30000000000000004 that float arithmetic can leave, add up to about 1 part in 10¹⁵ of a reading to each step's estimated error. Their ties are still seen within 1/16, but a near miss can count as one too. And where values are about 10¹⁰ or more, a number that takes readings across zero changes the float error, which can move a unit.
 - **Publishing.** With values of about 10¹⁰ or more, a running sum can be so near a tie that it's rounded one way before publishing and the other way after, which moves a unit. From about 10¹⁵, floats can't tell a gap from 1, so the series carries on from the published value, or past 2⁵³ from the float that's nearest to it.
-- **A very wide indicator** isn't refused for its width. The error of a proportional path can be as many times larger as the largest reading is than the smallest, from the last frozen step on. An indicator that spans about 15 orders of magnitude can lose the shape within a period, where huge pulls cancel out. Beyond that, or with an additive range over 10³⁰, the error alone can cause `:out_of_range`. That's rare, until floats overflow at nearly 300 orders.
+- **A very wide indicator** isn't refused for its width. The error of a proportional path can be as many times larger as the largest reading is than the smallest, from the last frozen step on. A provisional reading counts only for its own step. An indicator that spans about 15 orders of magnitude can lose the shape within a period, where huge pulls cancel out. Beyond that, or with an additive range over 10³⁰, the error alone can cause `:out_of_range`. That's rare, until floats overflow at nearly 300 orders.
 - **Bounds.** The path inside them is found by a search, which takes about ten rounds or fewer. An indicator that spans more than about 15 orders of magnitude loses the shape more often there, above all with a floor that raises a tiny reading's ratio. The search then stops after 200 rounds at most, and the values still meet the totals and the bounds. A path that passes a bound by no more than its estimated float error counts as inside it, and rounding brings it in.
 
 ## What's proved
@@ -149,7 +170,7 @@ When a series comes back:
 - Proportional adjustment is used exactly when it's asked for and the indicator is positive throughout. A fallback is reported, with the first step that caused it.
 - A grain changes no frozen or benchmarked value, no status and not the method, and moves no value by as much as a whole grain.
 - Each provisional value is the multiple of the grain, inside the bounds, that's nearest to its value with no grain, and a tie goes away from zero. If there's no multiple inside them, it's unchanged.
-- The number that's chosen to carry on from is less than 1 from the last frozen value, as floats measure it. That's checked on every call. That it's the right number, and that the series then follows it, is only tested.
+- Unless the series starts afresh, the number that's chosen to carry on from is less than 1 from the last frozen value, as floats measure it. That's checked on every call. That it's the right number, that the series then follows it, and when it starts afresh, are only tested.
 
 When input is refused:
 - Malformed input is always refused, ahead of any total, for a fault that it really has and with its true figures. `:empty_period` and `:indicator_not_finite` name the first place with that fault. A grain below 1 is reported exactly when nothing else is malformed.
@@ -167,9 +188,10 @@ These are about the values before any grain, which are compared with an exact so
 - That the path is the best one: on generated series of up to 12 steps, and of 3 to 8 uneven periods from a week to a year of days, by each method. Longer series are checked against known answers.
 - That the path is the best one inside the bounds, and that provisional steps are cut to them: on generated series of up to 3 periods of 5 steps, ties included. The solver alone is compared on periods of up to 31 steps, and in floats it's checked on periods of up to 2,000 that no move between two steps improves the path.
 - That the path carries on from the steady value just when the rule says so, with any number of steps frozen.
+- That the series starts afresh, and that provisional steps keep an overall ratio or difference, just when those rules say so.
 - That rounding leaves each value within 1 of that path, and each running sum within a half, apart from float error.
-- That a tied unit goes to the later step. That relies on the estimate of float error covering the real one, which is tested on periods of up to 366 steps, with indicators that span up to 12 orders of magnitude, and on periods of up to 35,040 steps whose readings repeat.
+- That a tied unit goes to the later step. That relies on the estimate of float error covering the real one, which is tested on periods of up to 366 steps, with indicators that span up to 12 orders of magnitude, and on periods of up to 35,040 steps whose readings repeat. Additive ties are also compared with exact decimals.
 - That one huge reading leaves each period as accurate as the size of its own values allows.
 - That a series whose exact values fit in Ints isn't refused as `:out_of_range`, short of the limits under Accuracy. It's tried near an Int's limit, on extreme numbers, and on a fixed sample of very wide indicators.
 
-It's also only tested that bounds which the path is inside change no firm value, that a series between two bounds isn't refused as `:out_of_range` (with readings that span up to 76 orders of magnitude), that a grain causes `:out_of_range` only if a multiple that's needed doesn't fit, that a refund is spread as the charge was, that publishing changes no later figure where the totals keep one ratio or difference, that values and readings before the guide period shape nothing, that extreme readings in frozen history don't get an ordinary series refused, that the unfinished period's readings change no firm value except by a fallback, and that refusals and methods print the right words.
+It's also only tested that publishing after each bill settles, that adding a whole number to additive readings changes no value, that a huge provisional reading disturbs no other step, that totals at a bound take about as long whatever the bound is, that bounds which the path is inside change no firm value, that a series between two bounds isn't refused as `:out_of_range` (with readings that span up to 76 orders of magnitude), that a grain causes `:out_of_range` only if a multiple that's needed doesn't fit, that a refund is spread as the charge was, that publishing changes no later figure where the totals keep one ratio or difference, that values and readings before the guide period shape nothing, that extreme readings in frozen history don't get an ordinary series refused, that the unfinished period's readings change no firm value except by a fallback, and that refusals and methods print the right words.

@@ -54,3 +54,6 @@ A separate project added the package by `stet add`, and was compared with an 80-
 These are besides the five above.
 - **Provisional values after a sharp fall are negative, or all 0 with a floor.** Totals of 3,000 and 300 over 30 steps each, with no indicator, are followed by -12 -13 -12, though the last bill averaged 10 a day. With a floor of 0 they're 0 0 0.
 - **A period of tiny readings inflates the provisional values after it.** A summer bill of 300 over 30 readings of 0.01, followed by unfinished readings of 0.01, 2 and 10, gives 10, 2,000 and 10,000.
+
+## Since these reviews
+Their three bugs are mended, and so are the gaps where the largest float spoiled other provisional steps, and where a partly frozen week gave provisional weekdays of -20. The owner has kept the other gaps, which README.md gives as limits.

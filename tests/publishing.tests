@@ -108,3 +108,29 @@ fn steady_value(method: Method, level: Int, reading: Int) -> Int {
     :additive | :additive_fallback(_) => level + reading
   }
 }
+
+// README.md gives the rest as limits, and NOTES.md asks about the last two.
+test "freezing a period whole, and its provisional values in a later call, can still swing" {
+  periods = two_years(30_300, 30_000)
+  var published = List<Int>()
+  for count in 1..=24 {
+    for unfinished in [0, 15] {
+      published = denton.spread(periods[..count], frozen: published, unfinished: unfinished).values
+    }
+  }
+
+  expect published[719] == -26_738_634
+}
+
+test "publishing provisional values with only every second bill can still swing" {
+  unfinished = List.filled_by(24, at => if at % 2 == 0 { 20 } else { 0 })
+  expect publish_each(two_years(30_300, 30_000), unfinished)[719] == -3470
+}
+
+test "the rounding of a tiny last value can keep up a swing that doesn't grow" {
+  month = [5.0] + List.filled(28, 1.0) + [0.001]
+  readings = List.filled_by(24 * 30, day => month[day % 30])
+  values = publish_each(two_years(66_002, 33_001), [0; 24], readings)
+  expect values[600..660] == values[660..]
+  expect values[688..690] == [1645, 2] and values[718..] == [355, 0]
+}
