@@ -458,7 +458,9 @@ fn find_path(
     and max(frozen.size, steps_in(periods)) <= size <= Size.max_items()
   proved require if indicator is some(readings) { readings.size == size }
 
-  // Provisional steps go by the method that's reported too.
+  // The method that's reported is the one that was used.
+  claim (smoothing.proportional_path called) == (result.1 is :proportional)
+  claim (smoothing.additive_path called) == (result.1 is :additive | :additive_fallback(_))
   claim if overall.keep_share called { result.1 is :no_indicator }
   claim if overall.keep_ratio called { result.1 is :proportional }
   claim if overall.keep_difference called { result.1 is :additive | :additive_fallback(_) }
@@ -493,10 +495,6 @@ fn smoothest_path(
   proved require none_empty(periods)
     and max(frozen.size, steps_in(periods)) <= size <= Size.max_items()
   proved require if indicator is some(readings) { readings.size == size }
-
-  // The method that's reported is the one that was used.
-  claim (smoothing.proportional_path called) == (result.1 is :proportional)
-  claim (smoothing.additive_path called) == (result.1 is :additive | :additive_fallback(_))
 
   // No path carries on from a number that's 1 or more from the last published value.
   claim before smoothing.even_path(spans, _, _) { starts_near(spans, frozen) }
