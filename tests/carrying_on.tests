@@ -157,7 +157,7 @@ test "extreme readings in the guide period don't get an ordinary series refused"
   expect after([half, half, 5], [guide], 3, readings, adjustment) == [5, 5]
 }
 
-// NOTES.md has this as a rule.
+// README.md gives this as a limit.
 test "a steady ratio that's too large is refused, as it is with nothing frozen" {
   frozen: List<Int> = each([], [0, 0, 1, 0])
   readings = [1e-300, 1e-300, 1e-300, 1e-300, 1.0]

@@ -86,7 +86,7 @@ test "near an Int's limit, a series is refused just when its exact values don't 
 }
 
 // The allowance for floats would excuse most of these, so they're judged without it. They're fixed,
-// since two huge pulls that cancel exactly can leave an error that doesn't fit (see NOTES.md).
+// since two huge pulls that cancel exactly can leave an error that doesn't fit (see README.md).
 test "a series that fits is accepted, with an indicator that spans up to 270 orders of magnitude" {
   powers = each(60, 120, 400, 900)
   var rng = random.new(powers), refusals = 0

@@ -109,7 +109,7 @@ fn steady_value(method: Method, level: Int, reading: Int) -> Int {
   }
 }
 
-// README.md gives the rest as limits, and NOTES.md asks about the last two.
+// README.md gives the rest as limits.
 test "freezing a period whole, and its provisional values in a later call, can still swing" {
   periods = two_years(30_300, 30_000)
   var published = List<Int>()
