@@ -151,6 +151,19 @@ test "malformed input is reported before a contradiction that comes earlier" {
   expect spread(periods, frozen: [5, 6, 7]) fails :too_many_frozen(2, 3)
 }
 
+test "several faults are reported in turn, as each is mended" {
+  empty = periods_of([(0, 5)])
+  periods = periods_of([(2, 5)])
+  nan = F64.nan()
+  frozen = [1, 1, 1]
+  expect spread(empty, [nan], :proportional, frozen, -1, 1, 0) fails :empty_period(0)
+  expect spread(periods, [nan], :proportional, frozen, -1, 1, 0) fails :negative_unfinished
+  expect spread(periods, [nan], :proportional, frozen, 0, 1, 0) fails :indicator_size(2, 1)
+  expect spread(periods, [nan, 1.0], :proportional, frozen, 0, 1, 0) fails :indicator_not_finite(0)
+  expect spread(periods, [1.0, 1.0], :proportional, frozen, 0, 1, 0) fails :too_many_frozen(2, 3)
+  expect spread(periods, [1.0, 1.0], :proportional, [], 0, 1, 0) fails :floor_above_ceiling(1, 0)
+}
+
 test "frozen values may add up to more than an Int holds" {
   most = Int.max_value()
   expect spread(periods_of([(2, -2)]), frozen: [most, most]) fails :contradicted(
