@@ -6,8 +6,9 @@
 // the whole path. Newton's method finds it, exactly once it's on the right piece. Each span has
 // just two knots, so the equations are tridiagonal.
 
+import ./estimates { Estimate, noise }
 import ./smoothing { FloatPath, Span }
-import ./span_fit { Estimate, Fit, Limits, Response, Step, noise }
+import ./span_fit { Fit, Limits, Response, Step }
 import ./tridiagonal { Row }
 
 // Limits on every value from this step on.
@@ -94,10 +95,8 @@ fn Problem.fit(self, at: Size, left: Estimate, right: Estimate) -> Fit {
 fn Problem.response(self, at: Size, knots: [F64]) -> Response {
   proved require @is_sound() and at < @spans.size == knots.size - 1
 
-  @fit(at, estimate_of(knots[at]), estimate_of(knots[at + 1])).response
+  @fit(at, Estimate.with_noise(knots[at]), Estimate.with_noise(knots[at + 1])).response
 }
-
-fn estimate_of(knot: F64) -> Estimate { Estimate { value: knot, error: noise * knot.abs() } }
 
 // The knots' ratios, and each span's response to them.
 data Guess { knots: List<F64>, responses: List<Response> } where knots.size == responses.size + 1

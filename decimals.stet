@@ -3,7 +3,7 @@
 // A reading is rounded as it becomes a float, by an amount that goes with its size. So 64.1 - 63.1
 // is 0.9999999999999929 in floats, which is far more error than a number of that size should have.
 
-import ./span_fit { Estimate }
+import ./estimates { Estimate }
 
 // No two decimals of up to 15 digits become the same float, so those can be got back.
 const digit_limit = 1e15

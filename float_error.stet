@@ -5,6 +5,7 @@
 // two large neighbors cancel out. One estimate for the whole series wouldn't do either, since a
 // huge total would then blur the rounding of periods that it has no effect on.
 
+import ./estimates { noise }
 import ./smoothing { Span }
 
 // Returns an error for each step of the path that has these spans and weights. `span_weights` has
@@ -18,8 +19,8 @@ pub fn estimate(spans: [Span], span_weights: [F64], take weights: List<F64>) -> 
   pulls = pulls_on(spans, span_weights)
   for at, span in spans {
     whole = span_weights[at]
-    level_error = 2.0 * F64.epsilon() * span.total.abs() / whole
-    shape_error = 4.0 * F64.epsilon() * F64(span.end - span.start).sqrt() * pulls[at]
+    level_error = noise * span.total.abs() / whole
+    shape_error = 2.0 * noise * F64(span.end - span.start).sqrt() * pulls[at]
 
     // The total fixes the span's level, so a step that has all of its weight has no shape to miss.
     var ratio_error = 0.0

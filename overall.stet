@@ -5,8 +5,8 @@
 // frozen ones missed, so the latest ratio overshoots, and publishing it would start a swing.
 
 import ./decimals
+import ./estimates { Estimate, noise }
 import ./smoothing { FloatPath }
-import ./span_fit { Estimate, noise }
 import ./steady { Guide }
 
 pub fn keep_share(edit path: FloatPath, guide: Guide) {

@@ -8,9 +8,7 @@
 // comes with an error, and a running sum that's within its errors of a tie is taken for one.
 
 import ./bounds { Bounds }
-
-// The errors are cautious, so with huge totals they'd make a tie of almost anything.
-const max_slack = 0.0625
+import ./estimates { allowance_for }
 
 // Rounding is proved to succeed on numbers whose sizes add up to this. Many larger ones fit too.
 pub const safe_size = 4_000_000_000_000_000_000
@@ -111,22 +109,18 @@ fn carry_fractions(path: [F64], errors: [F64]) -> List<F64> {
     invariant rounded.size == at and every i in 0..at { stays_near(path[i], rounded[i]) }
 
     // A whole number that floats have left just short mustn't lose its unit to a tied carry.
-    whole = (value + slack_for(errors[at]) * value.sign()).trunc()
+    whole = (value + allowance_for(errors[at]) * value.sign()).trunc()
     carry += value - whole
     carry_error += errors[at] + F64.epsilon()
 
     // A carry of a half is kept. If it were paid out, the next step would take it back.
-    extra = if carry.abs() > 0.5 + slack_for(carry_error) { carry.sign() } else { 0.0 }
+    extra = if carry.abs() > 0.5 + allowance_for(carry_error) { carry.sign() } else { 0.0 }
     carry -= extra
     proof near_in_floats(value, whole + extra)
     rounded.push(whole + extra)
   }
 
   rounded
-}
-
-fn slack_for(error: F64) -> F64 {
-  if 0.0 <= error <= max_slack { error } else { max_slack }
 }
 
 // Only float error can have taken a value outside the bounds.

@@ -13,6 +13,7 @@
 import math
 import ./bounded { Corridor }
 import ./decimals
+import ./estimates { Estimate, noise }
 import ./float_error
 import ./running_sum { RunningSum }
 import ./span_fit
@@ -27,7 +28,7 @@ pub data Span { start: Size, end: Size, total: F64 } where start < end
 // The unrounded values, and an estimate of how far floats may have put each from the exact one.
 pub data FloatPath { values: List<F64>, errors: List<F64> } where values.size == errors.size
 
-pub fn FloatPath.set(edit self, step: Size, estimate: span_fit.Estimate) {
+pub fn FloatPath.set(edit self, step: Size, estimate: Estimate) {
   require step < @values.size
 
   @values[step] = estimate.value
@@ -163,7 +164,7 @@ pub fn additive_path(
   var path = weighted_path(unexplained, gross, rises, List.filled(indicator.size, 1.0))
   for at, movement in movements {
     path.values[at] += movement
-    path.errors[at] += 2.0 * F64.epsilon() * movement.abs()
+    path.errors[at] += noise * movement.abs()
   }
 
   if corridor.is_left_by(path, spans) {

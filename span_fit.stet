@@ -9,6 +9,7 @@
 // which lowers every step, so those that the string left at the low limit belong there. If it
 // leaves too little, those at the high limit do. So a held step is never let go.
 
+import ./estimates { Estimate, noise }
 import ./running_sum { RunningSum }
 import ./taut_string { Crossing, Gate, Side }
 
@@ -20,9 +21,6 @@ pub data Limits { low: F64, high: F64 }
 
 pub const unlimited = Limits { low: -F64.infinity(), high: F64.infinity() }
 
-// A number, and an estimate of how far floats may have put it from the exact one.
-pub data Estimate { value: F64, error: F64 }
-
 // How a span's roughness depends on one of its knots: the first and second derivatives.
 pub data Pull { slope: Estimate, stiffness: F64 }
 
@@ -31,9 +29,6 @@ pub data Pull { slope: Estimate, stiffness: F64 }
 pub data Response { roughness: F64, left: Pull, right: Pull, coupling: F64 }
 
 pub data Fit { values: List<Estimate>, last_ratio: Estimate, response: Response }
-
-// The error that a few float operations leave, for each unit of a number's size.
-pub const noise = 2.0 * F64.epsilon()
 
 // The limits have to leave the total within reach.
 pub fn best(steps: [Step], total: F64, limits: Limits, left: Estimate, right: Estimate) -> Fit {

@@ -3,7 +3,7 @@ import random
 const plain = Step { weight: 1.0, offset: 0.0 }
 const from_zero = Limits { low: 0.0, high: F64.infinity() }
 
-fn knot(value: F64) -> Estimate { Estimate { value, error: noise * value.abs() } }
+fn knot(value: F64) -> Estimate { Estimate.with_noise(value) }
 
 fn Fit.near(self, expected: [F64]) -> Bool {
   @values.size == expected.size

@@ -7,7 +7,7 @@
 
 import math { ExactSum }
 import ./decimals { error_in }
-import ./span_fit { Estimate }
+import ./estimates { Estimate, allowance_for }
 
 // The last frozen step and its value, with the guide period's steps, start..end, and its total.
 pub data Guide { step: Size, published: Int, start: Size, end: Size, total: Int } where start < end
@@ -21,10 +21,6 @@ pub fn Ratio.times(self, reading: F64) -> F64 {
   (fraction, power) = reading.frexp()
   (@value * fraction).ldexp(power - @power)
 }
-
-// Decimal readings are rounded as they become floats, which can move an additive steady value. As
-// with a tie, that's allowed for only so far, or a high level would put every gap in doubt.
-const max_reading_error = 0.0625
 
 // A steady value has been rounded up to six times, by half an epsilon each.
 pub const rounding_error = 3.0 * F64.epsilon()
@@ -43,11 +39,7 @@ pub fn additive_value(guide: Guide, indicator: [F64]) -> Estimate? {
   claim if result is some(found) { is_within_one(found.value, guide.published) }
 
   found = guide.at_overall_difference(indicator, indicator[guide.step])
-  if is_near(found.value, guide.published, min(found.error, max_reading_error)) {
-    found
-  } else {
-    none
-  }
+  if is_near(found.value, guide.published, allowance_for(found.error)) { found } else { none }
 }
 
 // Returns the ratio that gives the steady value, for proportional adjustment.
