@@ -6,6 +6,7 @@
 // the next period, so it has to shrink each time, or the figures swing ever further.
 
 import ./running_sum { RunningSum }
+import ./scaling { Scale }
 
 // So at most 3/4 of a gap is handed on.
 const limit = 1.75
@@ -18,11 +19,11 @@ const doubt = 8.0 * F64.epsilon()
 pub fn is_needed(readings: [F64]) -> Bool {
   require not readings.is_empty()
 
-  largest = readings.max() else never
-  (_, power) = largest.frexp()
+  // Unscaled, the squares below could overflow or underflow.
+  scale = Scale.suiting(readings)
   var onward = RunningSum(), sums = RunningSum(), squares = RunningSum()
   for reading in reverse readings {
-    onward.add(reading.ldexp(-power))
+    onward.add(scale.measure(reading))
     sums.add(onward.value())
     squares.add(onward.value() * onward.value())
   }

@@ -16,8 +16,8 @@ import ./decimals
 import ./estimates { Estimate, noise }
 import ./float_error
 import ./running_sum { RunningSum }
+import ./scaling { Ratio, Scale }
 import ./span_fit
-import ./steady { Ratio }
 import ./tridiagonal { Row }
 
 // The steps in start..end, whose values have to add up to total. A list of spans has no gaps. The
@@ -60,39 +60,36 @@ pub fn proportional_path(
 
   // The weights' scale doesn't affect the answer, but it could overflow a sum. It suits the spans,
   // or a first ratio that's all there is to go by.
-  largest = indicator[first.start..max(first.end, end)].max() else never
-  power = if spans.size == 1 and first_ratio is some(ratio) {
-    ratio.power
+  scale = if spans.size == 1 and first_ratio is some(ratio) {
+    ratio.scale
   } else {
-    largest.frexp().1
+    Scale.suiting(indicator[first.start..max(first.end, end)])
   }
 
-  weights = weights_for(edit spans, indicator, power, first_ratio)
+  weights = weights_for(edit spans, indicator, scale, first_ratio)
   var path = weighted_path(spans, spans, List.filled(spans.size, 0.0), weights)
   if corridor.is_left_by(path, spans) {
     // A weight that underflows is kept positive, since a limit has to be divided by it.
-    steps = weights_for(edit spans, indicator, power, first_ratio)
+    steps = weights_for(edit spans, indicator, scale, first_ratio)
       .map(weight => span_fit.Step { weight: max(weight, 5e-324), offset: 0.0 })
     path = bounded.best_path(spans, steps, List.filled(spans.size, 0.0), corridor)
   }
 
   for step in end..indicator.size {
-    rescale = indicator[step].frexp().1 - power
-    path.values[step] = path.values[step].ldexp(rescale)
-    path.errors[step] = path.errors[step].ldexp(rescale)
+    path.values[step] = Ratio { value: path.values[step], scale }.times(indicator[step])
+    path.errors[step] = Ratio { value: path.errors[step], scale }.times(indicator[step])
   }
 
   if first_ratio is not none { path.values[first.start] = first.total }
   path
 }
 
-// Returns the indicator as weights, in units of 2^power, and sets the first span to give
-// `first_ratio`. A reading after the spans may be of any size, so its weight leaves out its own
-// power of 2 instead, and its value has to be rescaled.
+// Returns the indicator as weights, and sets the first span to give `first_ratio`. A reading after
+// the spans may be of any size, so its weight is 1, and its value has to be multiplied by it.
 fn weights_for(
   edit spans: [Span],
   indicator: [F64],
-  power: steady.Power,
+  scale: Scale,
   first_ratio: Ratio?,
 ) -> List<F64> {
   proved require not spans.is_empty() and fit_in(spans, indicator.size)
@@ -101,13 +98,13 @@ fn weights_for(
 
   end = spans[spans.size - 1].end
   var weights = List.filled_by(indicator.size, step => {
-    if step < end { indicator[step].ldexp(-power) } else { indicator[step].frexp().0 }
+    if step < end { scale.measure(indicator[step]) } else { 1.0 }
   })
 
   if first_ratio is some(ratio) {
     // Only the step's ratio reaches its neighbors, so it's given a weight that can't be too tiny.
     weights[spans[0].start] = 1.0
-    spans[0].total = ratio.value.ldexp(power - ratio.power)
+    spans[0].total = ratio.on_scale(scale)
   }
 
   weights

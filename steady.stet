@@ -8,19 +8,10 @@
 import math { ExactSum }
 import ./decimals { error_in }
 import ./estimates { Estimate, allowance_for }
+import ./scaling { Ratio, Scale }
 
 // The last frozen step and its value, with the guide period's steps, start..end, and its total.
 pub data Guide { step: Size, published: Int, start: Size, end: Size, total: Int } where start < end
-
-// A ratio to the indicator, as the value for a reading of 2^power. With extreme readings, a plain
-// ratio could overflow, and a steady value could be too tiny to get the ratio back from.
-pub data Ratio { value: F64, power: Power }
-pub type Power = Int where -1100 <= it <= 1100
-
-pub fn Ratio.times(self, reading: F64) -> F64 {
-  (fraction, power) = reading.frexp()
-  (@value * fraction).ldexp(power - @power)
-}
 
 // A steady value has been rounded up to six times, by half an epsilon each.
 pub const rounding_error = 3.0 * F64.epsilon()
@@ -60,11 +51,10 @@ pub fn Guide.overall_ratio(self, indicator: [F64]) -> Ratio {
   proved require @end <= indicator.size
 
   readings = indicator[@start..@end]
-  largest = readings.max() else never
-  (_, power) = largest.frexp()
+  scale = Scale.suiting(readings)
   var weight = ExactSum()
-  for reading in readings { weight.add(reading.ldexp(-power)) }
-  Ratio { value: F64(@total) / weight.value(), power }
+  for reading in readings { weight.add(scale.measure(reading)) }
+  Ratio { value: F64(@total) / weight.value(), scale }
 }
 
 // Returns the value for a reading of `own`, at the one difference that would meet the period's
