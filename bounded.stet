@@ -7,7 +7,7 @@
 // just two knots, so the equations are tridiagonal.
 
 import ./estimates { Estimate, noise }
-import ./smoothing { FloatPath, Span }
+import ./paths { FloatPath, Span, fit_in }
 import ./span_fit { Fit, Limits, Response, Step }
 import ./tridiagonal { Row }
 
@@ -16,7 +16,7 @@ pub data Corridor { start: Size = 0, limits: Limits = span_fit.unlimited }
 
 // Whether a value in the spans is outside the corridor by more than float error, or has overflowed.
 pub fn Corridor.is_left_by(self, path: FloatPath, spans: [Span]) -> Bool {
-  proved require smoothing.fit_in(spans, path.values.size)
+  proved require fit_in(spans, path.values.size)
 
   if @limits == span_fit.unlimited { return false }
   for step in @start..(spans.last()?.end else 0) {
@@ -52,7 +52,7 @@ const max_rounds = 200
 // within reach. After the last span the ratio stays as it was, whatever the limits are. A span's
 // rise is a jump in the ratio at its start that doesn't count as a change.
 pub fn best_path(spans: [Span], steps: [Step], rises: [F64], corridor: Corridor) -> FloatPath {
-  proved require smoothing.fit_in(spans, steps.size) and rises.size == spans.size
+  proved require fit_in(spans, steps.size) and rises.size == spans.size
   claim result.values.size == steps.size
 
   problem = Problem { spans, steps, rises, corridor }
@@ -77,7 +77,7 @@ pub fn best_path(spans: [Span], steps: [Step], rises: [F64], corridor: Corridor)
 data Problem { spans: [Span], steps: [Step], rises: [F64], corridor: Corridor }
 
 spec fn Problem.is_sound(self) -> Bool {
-  smoothing.fit_in(@spans, @steps.size) and @rises.size == @spans.size
+  fit_in(@spans, @steps.size) and @rises.size == @spans.size
 }
 
 // A knot's ratio is measured as the span before it measures its own.

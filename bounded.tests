@@ -1,6 +1,7 @@
 import random
 import ./float_error
 import ./model { Band, Constraint }
+import ./paths { spans_of }
 
 data Case { band: Band, constraints: List<Constraint>, weights: List<F64>, offsets: List<F64> }
 
@@ -40,10 +41,6 @@ fn drawn_case(edit rng: random.Rng, periods: Int, longest: Int, powers: Int) -> 
   }
 }
 
-fn Case.spans(self) -> List<Span> {
-  @constraints.map(each => Span { start: each.start, end: each.end, total: F64(each.total) })
-}
-
 fn Case.limits(self) -> Limits {
   Limits {
     low: @band.floor.map(floor => F64(floor)) else -F64.infinity(),
@@ -54,12 +51,12 @@ fn Case.limits(self) -> Limits {
 fn Case.path(self) -> FloatPath {
   steps = List.filled_by(@weights.size, at => Step { weight: @weights[at], offset: @offsets[at] })
   corridor = Corridor { start: @band.start, limits: @limits() }
-  best_path(@spans(), steps, @constraints.map(_ => 0.0), corridor)
+  best_path(spans_of(@constraints), steps, @constraints.map(_ => 0.0), corridor)
 }
 
 // The error's estimate has to cover the real one, and be as small as README.md says.
 fn Case.expect_close(self, found: FloatPath, exact: model.ExactPath) {
-  float_error.expect_covered(found, exact, @spans())
+  float_error.expect_covered(found, exact, spans_of(@constraints))
   expected = exact.floats()
   width = (@weights.max() else never) / (@weights.min() else never)
   size = 1.0 + expected.sum(value => value.abs()) + @offsets.sum(offset => offset.abs())
@@ -110,7 +107,7 @@ test "no move within a span makes a long path smoother" (seed: Int) {
   limits = drawn.limits()
   ratios = List.filled_by(values.size, at => (values[at] - drawn.offsets[at]) / drawn.weights[at])
   tolerance = 1e-12 * (1.0 + (ratios.map(ratio => ratio.abs()).max() else never))
-  for span in drawn.spans()[drawn.band.start..] {
+  for span in spans_of(drawn.constraints)[drawn.band.start..] {
     own = values[span.start..span.end]
     expect own.sum().is_near(span.total, tolerance * F64(own.size) * 100.0)
     var cheapest_rise = F64.infinity(), best_fall = -F64.infinity()

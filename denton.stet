@@ -13,8 +13,9 @@ import ./bounded { Corridor }
 import ./bounds { Bounds }
 import ./multiples
 import ./overall
+import ./paths { FloatPath, Span }
 import ./rounding
-import ./smoothing { FloatPath, Span }
+import ./smoothing
 import ./steady { Guide }
 
 // A run of `length` steps, whose values have to add up to `total`.
@@ -413,7 +414,7 @@ fn guide_of(periods: [Period], frozen: [Int]) -> Guide? {
 // left with the rest of its steps, and what its published values leave of its total.
 fn spans_of(periods: [Period], frozen: [Int], steady_value: F64? = none) -> List<Span> {
   proved require none_empty(periods) and steps_in(periods) <= Size.max_items()
-  claim smoothing.fit_in(result, max(frozen.size, steps_in(periods)))
+  claim paths.fit_in(result, max(frozen.size, steps_in(periods)))
   claim if frozen.last() is some(value) {
     result.first() is some(span)
       and span.start + 1 == span.end == frozen.size

@@ -6,12 +6,12 @@
 // huge total would then blur the rounding of periods that it has no effect on.
 
 import ./estimates { noise }
-import ./smoothing { Span }
+import ./paths { Span, fit_in }
 
 // Returns an error for each step of the path that has these spans and weights. `span_weights` has
 // the sum of the weights in each span.
 pub fn estimate(spans: [Span], span_weights: [F64], take weights: List<F64>) -> List<F64> {
-  proved require smoothing.fit_in(spans, weights.size) and span_weights.size == spans.size
+  proved require fit_in(spans, weights.size) and span_weights.size == spans.size
   claim result.size == weights.size
 
   for edit weight in weights[..spans.first()?.start else weights.size] { weight = 0.0 }
@@ -40,7 +40,7 @@ pub fn estimate(spans: [Span], span_weights: [F64], take weights: List<F64>) -> 
 // Adds what an additive path can miss by for the errors in its readings. Each moves its own step.
 // It also moves the rest of its span, which still has to meet its total, and bends those nearby.
 pub fn with_readings(take errors: List<F64>, spans: [Span], reading_errors: [F64]) -> List<F64> {
-  proved require smoothing.fit_in(spans, errors.size) and reading_errors.size == errors.size
+  proved require fit_in(spans, errors.size) and reading_errors.size == errors.size
   claim result.size == reading_errors.size
 
   if reading_errors.all(error => error == 0.0) { return errors }

@@ -1,7 +1,8 @@
 import big { Integer }
 import random
 import ./model { Constraint, ExactPath }
-import ./smoothing { FloatPath }
+import ./paths { FloatPath, spans_of }
+import ./smoothing
 
 // Rounding adds up the errors from the start of each span, so that's how they're compared.
 pub fn expect_covered(found: FloatPath, exact: ExactPath, spans: [Span]) {
@@ -22,7 +23,7 @@ pub fn expect_covered(found: FloatPath, exact: ExactPath, spans: [Span]) {
 }
 
 fn expect_each_path_covered(constraints: [Constraint], indicator: [F64]) {
-  spans = constraints.map(each => Span { start: each.start, end: each.end, total: F64(each.total) })
+  spans = spans_of(constraints)
   size = indicator.size
   ones = List.filled(size, 1.0)
   zeros = List.filled(size, 0.0)

@@ -6,7 +6,7 @@
 
 import ./decimals
 import ./estimates { Estimate, noise }
-import ./smoothing { FloatPath }
+import ./paths { FloatPath }
 import ./steady { Guide }
 
 pub fn keep_share(edit path: FloatPath, guide: Guide) {

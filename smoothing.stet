@@ -15,29 +15,11 @@ import ./bounded { Corridor }
 import ./decimals
 import ./estimates { Estimate, noise }
 import ./float_error
+import ./paths { FloatPath, Span, fit_in }
 import ./running_sum { RunningSum }
 import ./scaling { Ratio, Scale }
 import ./span_fit
 import ./tridiagonal { Row }
-
-// The steps in start..end, whose values have to add up to total. A list of spans has no gaps. The
-// path is 0 before the first, whatever the indicator is there. The list may stop short of the last
-// step, and the ratio stays as it was from there on.
-pub data Span { start: Size, end: Size, total: F64 } where start < end
-
-// The unrounded values, and an estimate of how far floats may have put each from the exact one.
-pub data FloatPath { values: List<F64>, errors: List<F64> } where values.size == errors.size
-
-pub fn FloatPath.set(edit self, step: Size, estimate: Estimate) {
-  require step < @values.size
-
-  @values[step] = estimate.value
-  @errors[step] = estimate.error
-}
-
-pub spec fn fit_in(spans: [Span], size: Int) -> Bool {
-  every span in spans { span.end <= size }
-}
 
 // Returns the path whose ratio to the indicator changes least. With `first_ratio`, the first span
 // is one step, and the path carries on from that ratio in place of the step's own.

@@ -1,5 +1,6 @@
 import random
 import ./model { Constraint }
+import ./paths { spans_of }
 
 // A drawn step's indicator is digit * 2^power. The step may also close a span, with that total.
 data Step { digit: Digit, power: Power, closes: i16? }
@@ -18,10 +19,6 @@ fn constraints_of(steps: [Step]) -> List<Constraint> {
   }
 
   constraints
-}
-
-fn spans_of(constraints: [Constraint]) -> List<Span> {
-  constraints.map(each => Span { start: each.start, end: each.end, total: F64(each.total) })
 }
 
 // The tolerance is relative to the largest of the expected values.
