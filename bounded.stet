@@ -1,4 +1,4 @@
-// Finds the best path whose values stay between two limits.
+// Finds the best path whose values stay between two bounds.
 //
 // There's a knot at each boundary, half a step from the steps on either side, and one at each end
 // of the spans. Given the ratios there, each span's best path can be found alone. The sum of their
@@ -6,22 +6,23 @@
 // the whole path. Newton's method finds it, exactly once it's on the right piece. Each span has
 // just two knots, so the equations are tridiagonal.
 
+import ./bounds { FloatBounds }
 import ./estimates { Estimate, noise }
 import ./paths { FloatPath, Span, fit_in }
-import ./span_fit { Fit, Limits, Response, Step }
+import ./span_fit { Fit, Response, Step }
 import ./tridiagonal { Row }
 
-// Limits on every value from this step on.
-pub data Corridor { start: Size = 0, limits: Limits = span_fit.unlimited }
+// Bounds on every value from this step on.
+pub data Corridor { start: Size = 0, bounds: FloatBounds = FloatBounds {} }
 
 // Whether a value in the spans is outside the corridor by more than float error, or has overflowed.
 pub fn Corridor.is_left_by(self, path: FloatPath, spans: [Span]) -> Bool {
   proved require fit_in(spans, path.values.size)
 
-  if @limits == span_fit.unlimited { return false }
+  if @bounds == FloatBounds {} { return false }
   for step in @start..(spans.last()?.end else 0) {
     (value, error) = (path.values[step], path.errors[step])
-    if not (error.is_finite() and @limits.low - error <= value <= @limits.high + error) {
+    if not (error.is_finite() and @bounds.floor - error <= value <= @bounds.ceiling + error) {
       return true
     }
   }
@@ -29,14 +30,14 @@ pub fn Corridor.is_left_by(self, path: FloatPath, spans: [Span]) -> Bool {
   false
 }
 
-// Cuts each value in the corridor to the limit that it passes, if any.
+// Cuts each value in the corridor to the bound that it passes, if any.
 pub fn Corridor.cut(self, take path: FloatPath) -> FloatPath {
   claim result.values.size == path.values.size
 
   for step in @start..path.values.size {
     value = path.values[step]
-    if value < @limits.low or value > @limits.high {
-      path.values[step] = if value < @limits.low { @limits.low } else { @limits.high }
+    if value < @bounds.floor or value > @bounds.ceiling {
+      path.values[step] = if value < @bounds.floor { @bounds.floor } else { @bounds.ceiling }
       path.errors[step] = 0.0
     }
   }
@@ -45,11 +46,11 @@ pub fn Corridor.cut(self, take path: FloatPath) -> FloatPath {
 }
 
 // The search ends by itself, in a few rounds. But where floats have lost the path's shape, their
-// errors can keep it going. Every round's path meets the totals inside the limits.
+// errors can keep it going. Every round's path meets the totals inside the bounds.
 const max_rounds = 200
 
 // Returns the path that's best for the spans, inside the corridor, which has to leave each total
-// within reach. After the last span the ratio stays as it was, whatever the limits are. A span's
+// within reach. After the last span the ratio stays as it was, whatever the bounds are. A span's
 // rise is a jump in the ratio at its start that doesn't count as a change.
 pub fn best_path(spans: [Span], steps: [Step], rises: [F64], corridor: Corridor) -> FloatPath {
   proved require fit_in(spans, steps.size) and rises.size == spans.size
@@ -87,9 +88,9 @@ fn Problem.fit(self, at: Size, left: Estimate, right: Estimate) -> Fit {
 
   span = @spans[at]
   rise = @rises[at]
-  limits = if span.start < @corridor.start { span_fit.unlimited } else { @corridor.limits }
+  bounds = if span.start < @corridor.start { FloatBounds {} } else { @corridor.bounds }
   risen = Estimate { value: left.value + rise, error: left.error + noise * rise.abs() }
-  span_fit.best(@steps[span.start..span.end], span.total, limits, risen, right)
+  span_fit.best(@steps[span.start..span.end], span.total, bounds, risen, right)
 }
 
 fn Problem.response(self, at: Size, knots: [F64]) -> Response {
@@ -101,8 +102,8 @@ fn Problem.response(self, at: Size, knots: [F64]) -> Response {
 // The knots' ratios, and each span's response to them.
 data Guess { knots: List<F64>, responses: List<Response> } where knots.size == responses.size + 1
 
-// A span whose total is next to a limit has nearly every step held, unless its knots are near that
-// limit too, and each round then only doubles the free ones. So a knot starts at a limit, if that's
+// A span whose total is next to a bound has nearly every step held, unless its knots are near that
+// bound too, and each round then only doubles the free ones. So a knot starts at a bound, if that's
 // nearer than 0 to the mean of the span before it. The first open span stands in where there's
 // none.
 fn Problem.starting_knot(self, at: Size) -> F64 {
@@ -110,7 +111,7 @@ fn Problem.starting_knot(self, at: Size) -> F64 {
 
   span = @spans[max(at - 1, 0)..].first_where(each => each.start >= @corridor.start) else return 0.0
   length = F64(span.end - span.start)
-  totals = [0.0, @corridor.limits.low * length, @corridor.limits.high * length]
+  totals = [0.0, @corridor.bounds.floor * length, @corridor.bounds.ceiling * length]
   nearest = totals.min_by(total => (total - span.total).abs()) else never
   nearest / @steps[span.start..span.end].sum(step => step.weight)
 }

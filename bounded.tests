@@ -5,7 +5,7 @@ import ./paths { spans_of }
 
 data Case { band: Band, constraints: List<Constraint>, weights: List<F64>, offsets: List<F64> }
 
-// Many totals are at a limit or near one. The first step may be frozen, far outside the band.
+// Many totals are at a bound or near one. The first step may be frozen, far outside the band.
 fn drawn_case(edit rng: random.Rng, periods: Int, longest: Int, powers: Int) -> Case {
   floor = rng.choice([0, 0, 5, -7]) else never
   width = rng.choice([1, 3, 100, 1_000_000]) else never
@@ -41,16 +41,16 @@ fn drawn_case(edit rng: random.Rng, periods: Int, longest: Int, powers: Int) -> 
   }
 }
 
-fn Case.limits(self) -> Limits {
-  Limits {
-    low: @band.floor.map(floor => F64(floor)) else -F64.infinity(),
-    high: @band.ceiling.map(ceiling => F64(ceiling)) else F64.infinity(),
+fn Case.bounds(self) -> FloatBounds {
+  FloatBounds {
+    floor: @band.floor.map(floor => F64(floor)) else -F64.infinity(),
+    ceiling: @band.ceiling.map(ceiling => F64(ceiling)) else F64.infinity(),
   }
 }
 
 fn Case.path(self) -> FloatPath {
   steps = List.filled_by(@weights.size, at => Step { weight: @weights[at], offset: @offsets[at] })
-  corridor = Corridor { start: @band.start, limits: @limits() }
+  corridor = Corridor { start: @band.start, bounds: @bounds() }
   best_path(spans_of(@constraints), steps, @constraints.map(_ => 0.0), corridor)
 }
 
@@ -104,7 +104,7 @@ test "no move within a span makes a long path smoother" (seed: Int) {
   (periods, longest) = each((300, 3), (60, 31), (4, 2000))
   drawn = drawn_case(edit rng, periods, longest, rng.below(4))
   FloatPath { values, errors } = drawn.path()
-  limits = drawn.limits()
+  bounds = drawn.bounds()
   ratios = List.filled_by(values.size, at => (values[at] - drawn.offsets[at]) / drawn.weights[at])
   tolerance = 1e-12 * (1.0 + (ratios.map(ratio => ratio.abs()).max() else never))
   for span in spans_of(drawn.constraints)[drawn.band.start..] {
@@ -112,11 +112,11 @@ test "no move within a span makes a long path smoother" (seed: Int) {
     expect own.sum().is_near(span.total, tolerance * F64(own.size) * 100.0)
     var cheapest_rise = F64.infinity(), best_fall = -F64.infinity()
     for at in span.start..span.end {
-      expect limits.low - errors[at] <= values[at] <= limits.high + errors[at]
+      expect bounds.floor - errors[at] <= values[at] <= bounds.ceiling + errors[at]
       bend = 2.0 * ratios[at] - ratios[max(at - 1, 0)] - ratios[min(at + 1, ratios.size - 1)]
       cost = bend / drawn.weights[at]
-      if values[at] + errors[at] < limits.high { cheapest_rise = min(cheapest_rise, cost) }
-      if values[at] - errors[at] > limits.low { best_fall = max(best_fall, cost) }
+      if values[at] + errors[at] < bounds.ceiling { cheapest_rise = min(cheapest_rise, cost) }
+      if values[at] - errors[at] > bounds.floor { best_fall = max(best_fall, cost) }
     }
 
     expect best_fall <= cheapest_rise + tolerance

@@ -1,7 +1,5 @@
-// A floor and a ceiling, in whole numbers. All that has to be exact about them is decided here, and
-// not in floats.
-
-import ./span_fit { Limits }
+// A floor and a ceiling. `Bounds` has them in whole numbers, for all that has to be exact.
+// `FloatBounds` has them in floats, for finding the unrounded path.
 
 // A value may equal either bound.
 pub data Bounds { floor: Int? = none, ceiling: Int? = none }
@@ -41,12 +39,15 @@ pub fn Bounds.cut_whole(self, whole: F64) -> Int? {
   if whole > 0.0 { @ceiling } else if whole < 0.0 { @floor } else { none }
 }
 
-// Returns the bounds as floats. One that no float equals is moved outward, so a total that's within
-// reach stays so, and a value that's held at a limit is then cut to just the bound.
-pub fn Bounds.limits(self) -> Limits {
-  Limits {
-    low: @floor.map(least => float_toward(least, -F64.infinity())) else -F64.infinity(),
-    high: @ceiling.map(most => float_toward(most, F64.infinity())) else F64.infinity(),
+// A bound that wasn't given is infinite.
+pub data FloatBounds { floor: F64 = -F64.infinity(), ceiling: F64 = F64.infinity() }
+
+// A bound that no float equals is moved outward. So a total that's within reach stays so, and a
+// value that's held at the float is later cut to just the bound.
+pub fn Bounds.in_floats(self) -> FloatBounds {
+  FloatBounds {
+    floor: @floor.map(least => float_toward(least, -F64.infinity())) else -F64.infinity(),
+    ceiling: @ceiling.map(most => float_toward(most, F64.infinity())) else F64.infinity(),
   }
 }
 

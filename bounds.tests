@@ -13,10 +13,10 @@ test "a number that's too large for an Int is cut only if there's a bound on its
   expect widest.cut_whole(F64.nan()) is none
 }
 
-test "a value that's held at a limit becomes just the bound" (bound: Int) {
+test "a value that's held at a bound in floats becomes just the bound" (bound: Int) {
   below = Bounds { floor: bound }
   above = Bounds { ceiling: bound }
-  expect below.cut_whole(below.limits().low) == bound
-  expect above.cut_whole(above.limits().high) == bound
-  expect above.limits().high - below.limits().low <= F64.epsilon() * F64(bound).abs()
+  expect below.cut_whole(below.in_floats().floor) == bound
+  expect above.cut_whole(above.in_floats().ceiling) == bound
+  expect above.in_floats().ceiling - below.in_floats().floor <= F64.epsilon() * F64(bound).abs()
 }

@@ -480,7 +480,7 @@ fn find_path(
     }
   }
 
-  (Corridor { start: max(frozen.size, finished), limits: bounds.limits() }.cut(path), method)
+  (Corridor { start: max(frozen.size, finished), bounds: bounds.in_floats() }.cut(path), method)
 }
 
 // Returns the path that meets the totals inside the bounds, and then keeps its latest ratio or
@@ -513,7 +513,7 @@ fn smoothest_path(
   }
 
   guide = guide_of(periods, frozen)
-  corridor = Corridor { start: frozen.size, limits: bounds.limits() }
+  corridor = Corridor { start: frozen.size, bounds: bounds.in_floats() }
   readings = indicator else {
     value = guide.map(found => steady.even_value(found)) else none
     return (smoothing.even_path(spans_of(periods, frozen, value), size, corridor), :no_indicator)

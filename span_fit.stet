@@ -1,25 +1,21 @@
-// Finds the best path through one span, between two limits, given the ratio at each of its ends.
+// Finds the best path through one span, between two bounds, given the ratio at each of its ends.
 //
 // Each end is a "knot", half a step outside the span. The knots and the steps that are held at a
-// limit are anchors. Between two anchors the ratios follow a straight line, plus a bulge. The
+// bound are anchors. Between two anchors the ratios follow a straight line, plus a bulge. The
 // weights give each bulge its shape, and one factor scales them all so that the total is met.
 //
 // Steps are held in rounds, by Bitran and Hax's variable fixing. The taut string brings the path
-// inside the limits without changing that factor. If that leaves too much, the factor has to fall,
-// which lowers every step, so those that the string left at the low limit belong there. If it
-// leaves too little, those at the high limit do. So a held step is never let go.
+// inside the bounds without changing that factor. If that leaves too much, the factor has to fall,
+// which lowers every step, so those that the string left at the floor belong there. If it
+// leaves too little, those at the ceiling do. So a held step is never let go.
 
+import ./bounds { FloatBounds }
 import ./estimates { Estimate, noise }
 import ./running_sum { RunningSum }
 import ./taut_string { Crossing, Gate, Side }
 
 // A step's value is its offset, plus its weight times its ratio. The weight is positive.
 pub data Step { weight: F64, offset: F64 }
-
-// The least and the most that a value may be. Either may be infinite.
-pub data Limits { low: F64, high: F64 }
-
-pub const unlimited = Limits { low: -F64.infinity(), high: F64.infinity() }
 
 // How a span's roughness depends on one of its knots: the first and second derivatives.
 pub data Pull { slope: Estimate, stiffness: F64 }
@@ -30,18 +26,24 @@ pub data Response { roughness: F64, left: Pull, right: Pull, coupling: F64 }
 
 pub data Fit { values: List<Estimate>, last_ratio: Estimate, response: Response }
 
-// The limits have to leave the total within reach.
-pub fn best(steps: [Step], total: F64, limits: Limits, left: Estimate, right: Estimate) -> Fit {
+// The bounds have to leave the total within reach.
+pub fn best(
+  steps: [Step],
+  total: F64,
+  bounds: FloatBounds,
+  left: Estimate,
+  right: Estimate,
+) -> Fit {
   proved require not steps.is_empty()
   claim result.values.size == steps.size
 
-  // A total that's just at a limit holds every step there. Any that was left free would make the
+  // A total that's just at a bound holds every step there. Any that was left free would make the
   // span seem to give way to its knots, when it can't.
-  forced = [limits.low, limits.high].first_where(limit => limit * F64(steps.size) == total)
+  forced = [bounds.floor, bounds.ceiling].first_where(bound => bound * F64(steps.size) == total)
   var holds = List<F64?>.filled(steps.size, forced)
   loop {
     (ratios, response) = solve(steps, holds, total, left, right)
-    if hold_more(edit holds, steps, ratios, total, limits) { continue }
+    if hold_more(edit holds, steps, ratios, total, bounds) { continue }
     values = List.filled_by(steps.size, at => {
       if holds[at] is some(value) {
         Estimate { value, error: 0.0 }
@@ -68,18 +70,18 @@ fn Step.held_at(self, value: F64) -> Estimate {
   Estimate { value: ratio, error: noise * (ratio.abs() + @offset.abs() / @weight) }
 }
 
-fn Limits.on(self, side: Side) -> F64 {
-  if side is :low { @low } else { @high }
+fn bound_on(side: Side, bounds: FloatBounds) -> F64 {
+  if side is :low { bounds.floor } else { bounds.ceiling }
 }
 
-// Whether the free steps are inside the limits. A path that runs along a limit other than 0 strays
+// Whether the free steps are inside the bounds. A path that runs along a bound other than 0 strays
 // over it by float error, which doesn't count. Holding those steps would only move the error to
 // others, for hundreds of rounds.
-fn is_inside(limits: Limits, holds: [F64?], steps: [Step], ratios: [Estimate]) -> Bool {
+fn is_inside(bounds: FloatBounds, holds: [F64?], steps: [Step], ratios: [Estimate]) -> Bool {
   proved require holds.size == ratios.size == steps.size
 
-  low = limits.low - 2.0 * noise * limits.low.abs()
-  high = limits.high + 2.0 * noise * limits.high.abs()
+  low = bounds.floor - 2.0 * noise * bounds.floor.abs()
+  high = bounds.ceiling + 2.0 * noise * bounds.ceiling.abs()
   for at, step in steps {
     ratio = ratios[at].value
     if holds[at] is none and (ratio < step.ratio_for(low) or ratio > step.ratio_for(high)) {
@@ -96,20 +98,20 @@ fn hold_more(
   steps: [Step],
   ratios: [Estimate],
   total: F64,
-  limits: Limits,
+  bounds: FloatBounds,
 ) -> Bool {
   proved require holds.size == ratios.size == steps.size
   claim holds.size == steps.size
 
-  if is_inside(limits, holds, steps, ratios) { return false }
+  if is_inside(bounds, holds, steps, ratios) { return false }
   var gates: List<Gate> = [Gate { position: -0.5, low: 0.0, high: 0.0 }]
   gates.reserve(steps.size + 1)
   for at, step in steps {
     is_free = holds[at] is none
     gates.push(Gate {
       position: F64(at),
-      low: if is_free { step.ratio_for(limits.low) - ratios[at].value } else { 0.0 },
-      high: if is_free { step.ratio_for(limits.high) - ratios[at].value } else { 0.0 },
+      low: if is_free { step.ratio_for(bounds.floor) - ratios[at].value } else { 0.0 },
+      high: if is_free { step.ratio_for(bounds.ceiling) - ratios[at].value } else { 0.0 },
     })
   }
 
@@ -123,8 +125,8 @@ fn hold_more(
   for at, step in steps {
     Crossing { height, bent_by } = crossings[at]
     corrected = step.offset + step.weight * (ratios[at].value + height)
-    inside = min(max(corrected, limits.low), limits.high)
-    excess.add(holds[at] else bent_by.map(side => limits.on(side)) else inside)
+    inside = min(max(corrected, bounds.floor), bounds.ceiling)
+    excess.add(holds[at] else bent_by.map(side => bound_on(side, bounds)) else inside)
   }
 
   // If the string doesn't touch the side that the excess points to, that's only float error.
@@ -133,7 +135,7 @@ fn hold_more(
     var has_held = false
     for at, crossing in crossings {
       if holds[at] is none and crossing.bent_by == side {
-        holds[at] = limits.on(side)
+        holds[at] = bound_on(side, bounds)
         has_held = true
       }
     }
