@@ -1,0 +1,102 @@
+// Refuses input that's malformed, or whose totals can't be met.
+
+part of denton
+
+fn count_steps(periods: [Period]) -> Size fails Refusal {
+  claim succeeds == (none_empty(periods) and steps_in(periods) <= Size.max_items())
+  claim if succeeds { result == steps_in(periods) }
+  claim succeeds or fails :empty_period(_) or fails :too_many_steps
+  claim if fails :empty_period(at) { is_first_empty(periods, at) }
+  claim if fails :too_many_steps {
+    periods.sum(period => max(period.length, 0)) > Size.max_items()
+  }
+
+  var count: Size = 0
+  for at, period in periods {
+    invariant count == steps_in(periods[..at]) <= Size.max_items() and none_empty(periods[..at])
+
+    if period.length < 1 { fail :empty_period(at) }
+    count = add_steps(count, period.length)
+  }
+
+  count
+}
+
+fn add_steps(count: Size, more: Int) -> Size fails Refusal {
+  require more >= 0
+
+  if more > Size.max_items() - count { fail :too_many_steps }
+  count + more
+}
+
+fn check_indicator(readings: [F64], size: Size) fails Refusal {
+  if readings.size != size { fail :indicator_size(size, readings.size) }
+  if readings.find_where(reading => not reading.is_finite()) is some(step) {
+    fail :indicator_not_finite(step)
+  }
+}
+
+fn check_frozen(frozen: [Int], periods: [Period]) fails Refusal {
+  proved require none_empty(periods)
+  claim succeeds == none_contradicted(frozen, periods)
+  claim succeeds or fails :contradicted(_, _, _)
+  claim if fails :contradicted(at, total, frozen_sum) {
+    0 <= at < periods.size
+      and total == periods[at].total
+      and period_sum(frozen, periods, at) == some(frozen_sum)
+      and frozen_sum != total
+      and none_contradicted(frozen, periods[..at])
+  }
+
+  var start = 0
+  for at, period in periods {
+    invariant start == steps_in(periods[..at]) and none_contradicted(frozen, periods[..at])
+
+    if period.length > frozen.size - start { return }
+    frozen_sum = rounding.wide_sum(frozen[start..start + period.length])
+    if frozen_sum != period.total { fail :contradicted(at, period.total, frozen_sum) }
+    start += period.length
+  }
+}
+
+fn check_reach(frozen: [Int], periods: [Period], bounds: Bounds) fails Refusal {
+  proved require none_empty(periods) and steps_in(periods) <= Size.max_items()
+  proved require none_contradicted(frozen, periods)
+  claim succeeds == all_in_reach(frozen, periods, bounds.floor, bounds.ceiling)
+  claim succeeds or fails :below_floor(_, _, _) or fails :above_ceiling(_, _, _)
+  claim if fails :below_floor(at, total, least) {
+    is_first_out_of_reach(frozen, periods, bounds.floor, bounds.ceiling, at)
+      and total == periods[at].total
+      and bounds.floor is some(bound)
+      and total < least == sum_at_bound(frozen, periods, at, bound)
+  }
+
+  claim if fails :above_ceiling(at, total, most) {
+    is_first_out_of_reach(frozen, periods, bounds.floor, bounds.ceiling, at)
+      and total == periods[at].total
+      and bounds.ceiling is some(bound)
+      and total > most == sum_at_bound(frozen, periods, at, bound)
+  }
+
+  if bounds == Bounds {} { return }
+  var start = 0
+  for at, Period { length, total } in periods {
+    invariant start == steps_in(periods[..at])
+    invariant all_in_reach(frozen, periods[..at], bounds.floor, bounds.ceiling)
+
+    own = frozen[min(start, frozen.size)..min(start + length, frozen.size)]
+    frozen_sum = rounding.wide_sum(own)
+    others = i128(length - own.size)
+    if bounds.floor is some(floor) {
+      least = frozen_sum + others * floor
+      if total < least { fail :below_floor(at, total, least) }
+    }
+
+    if bounds.ceiling is some(ceiling) {
+      most = frozen_sum + others * ceiling
+      if total > most { fail :above_ceiling(at, total, most) }
+    }
+
+    start += length
+  }
+}
