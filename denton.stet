@@ -8,7 +8,8 @@ pub module
 
 must not panic
 
-part spread/checks, spread/unrounded, spread/whole_numbers, spread/wording, spread/definitions
+part spread/checks, spread/placing, spread/unrounded, spread/whole_numbers
+part spread/definitions, spread/wording
 
 import ./bounds { Bounds }
 

@@ -37,7 +37,7 @@ fn check_indicator(readings: [F64], size: Size) fails Refusal {
 }
 
 fn check_frozen(frozen: [Int], periods: [Period]) fails Refusal {
-  proved require none_empty(periods)
+  proved require none_empty(periods) and steps_in(periods) <= Size.max_items()
   claim succeeds == none_contradicted(frozen, periods)
   claim succeeds or fails :contradicted(_, _, _)
   claim if fails :contradicted(at, total, frozen_sum) {
@@ -48,14 +48,12 @@ fn check_frozen(frozen: [Int], periods: [Period]) fails Refusal {
       and none_contradicted(frozen, periods[..at])
   }
 
-  var start = 0
-  for at, period in periods {
-    invariant start == steps_in(periods[..at]) and none_contradicted(frozen, periods[..at])
+  for period in placed(periods) {
+    invariant _rest.periods == periods and none_contradicted(frozen, periods[.._rest.index])
 
-    if period.length > frozen.size - start { return }
-    frozen_sum = rounding.wide_sum(frozen[start..start + period.length])
-    if frozen_sum != period.total { fail :contradicted(at, period.total, frozen_sum) }
-    start += period.length
+    if period.end > frozen.size { return }
+    frozen_sum = rounding.wide_sum(frozen[period.start..period.end])
+    if frozen_sum != period.total { fail :contradicted(period.index, period.total, frozen_sum) }
   }
 }
 
@@ -79,24 +77,21 @@ fn check_reach(frozen: [Int], periods: [Period], bounds: Bounds) fails Refusal {
   }
 
   if bounds == Bounds {} { return }
-  var start = 0
-  for at, Period { length, total } in periods {
-    invariant start == steps_in(periods[..at])
-    invariant all_in_reach(frozen, periods[..at], bounds.floor, bounds.ceiling)
+  for period in placed(periods) {
+    invariant _rest.periods == periods
+    invariant all_in_reach(frozen, periods[.._rest.index], bounds.floor, bounds.ceiling)
 
-    own = frozen[min(start, frozen.size)..min(start + length, frozen.size)]
+    own = frozen_in(period, frozen)
     frozen_sum = rounding.wide_sum(own)
-    others = i128(length - own.size)
+    others = i128(period.length() - own.size)
     if bounds.floor is some(floor) {
       least = frozen_sum + others * floor
-      if total < least { fail :below_floor(at, total, least) }
+      if period.total < least { fail :below_floor(period.index, period.total, least) }
     }
 
     if bounds.ceiling is some(ceiling) {
       most = frozen_sum + others * ceiling
-      if total > most { fail :above_ceiling(at, total, most) }
+      if period.total > most { fail :above_ceiling(period.index, period.total, most) }
     }
-
-    start += length
   }
 }

@@ -119,16 +119,12 @@ fn guide_of(periods: [Period], frozen: [Int]) -> Guide? {
   }
 
   published = try frozen.last()
-  var start = 0
-  for at, period in periods {
-    invariant start == steps_in(periods[..at]) and (at < periods.size or at == 0)
+  for PlacedPeriod { index, start, end, total } in placed(periods) {
+    invariant _rest.periods == periods and (_rest.index < periods.size or _rest.index == 0)
 
-    end = start + period.length
-    if end >= frozen.size or at + 1 == periods.size {
-      return Guide { step: frozen.size - 1, published, start, end, total: period.total }
+    if end >= frozen.size or index + 1 == periods.size {
+      return Guide { step: frozen.size - 1, published, start, end, total }
     }
-
-    start = end
   }
 
   none
@@ -155,17 +151,12 @@ fn spans_of(periods: [Period], frozen: [Int], steady_value: F64? = none) -> List
     })
   }
 
-  var start = 0
-  for at, period in periods {
-    invariant start == steps_in(periods[..at])
+  for period in placed(periods) {
+    invariant _rest.periods == periods
 
-    end = start + period.length
-    if end > frozen.size {
-      rest = period.total - rounding.wide_sum(frozen[min(start, frozen.size)..])
-      spans.push(Span { start: max(start, frozen.size), end, total: F64(rest) })
-    }
-
-    start = end
+    if period.end <= frozen.size { continue }
+    rest = period.total - rounding.wide_sum(frozen_in(period, frozen))
+    spans.push(Span { start: max(period.start, frozen.size), end: period.end, total: F64(rest) })
   }
 
   spans

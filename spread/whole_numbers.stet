@@ -22,16 +22,15 @@ fn round_path(path: FloatPath, periods: [Period], frozen: [Int], bounds: Bounds)
   claim if is_modest(path, periods, frozen) { succeeds }
   claim succeeds or fails :out_of_range
 
-  var values = copy frozen, start = 0
+  var values = copy frozen
   values.reserve(path.values.size - frozen.size)
-  for at, period in periods {
-    invariant start == steps_in(periods[..at]) and values.size == max(start, frozen.size)
-    invariant begins_with(values, frozen) and meets_totals(values, periods[..at])
+  for PlacedPeriod { start, end, total, .. } in placed(periods) {
+    invariant _rest.periods == periods and values.size == max(_rest.start, frozen.size)
+    invariant begins_with(values, frozen) and meets_totals(values, periods[.._rest.index])
     invariant bounds.allow_all(values[frozen.size..])
 
-    end = start + period.length
     if end > values.size {
-      rest = period.total - rounding.wide_sum(values[start..])
+      rest = total - rounding.wide_sum(values[start..])
       first = values.size
       prove rounding.magnitude(values[start..].sum())
           <= frozen.sum(value => rounding.magnitude(value)) by {
@@ -43,8 +42,6 @@ fn round_path(path: FloatPath, periods: [Period], frozen: [Int], bounds: Bounds)
         rounding.round_to_total(path.values[first..end], path.errors[first..end], rest, bounds)
       values.append(rounded else fail :out_of_range)
     }
-
-    start = end
   }
 
   provisional = rounding.round(path.values[values.size..], path.errors[values.size..], bounds)
