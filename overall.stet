@@ -1,48 +1,51 @@
-// Gives the steps after a guide period its overall ratio to the indicator, or its overall
-// difference. Each function replaces that part of a path.
-//
-// That's for a last period that's partly frozen. Its open steps have to make up for whatever the
-// frozen ones missed, so the latest ratio overshoots, and publishing it would start a swing.
+// Spreads one period's whole total evenly, or at one ratio to the indicator, or at one difference
+// from it. Both ends of a path use that: steady.stet for the steady value, and provisional.stet
+// after a period that's partly frozen.
 
-import ./decimals
-import ./estimates { Estimate, noise }
-import ./paths { FloatPath }
-import ./steady { Guide }
+import math { ExactSum }
+import ./decimals { error_in }
+import ./estimates { Estimate }
+import ./scaling { Ratio, Scale }
+import ./timeline { PlacedPeriod }
 
-pub fn keep_share(edit path: FloatPath, guide: Guide) {
-  claim path.values.size == (old path).values.size
+// A value from any of these has been rounded up to six times, by half an epsilon each.
+pub const rounding_error = 3.0 * F64.epsilon()
 
-  value = guide.even_share()
-  for step in guide.end..path.values.size {
-    path.set(step, Estimate { value, error: noise * value.abs() })
-  }
+pub fn share(period: PlacedPeriod) -> F64 { F64(period.total) / F64(period.length()) }
+
+// Returns the period's whole total over all of its readings.
+pub fn ratio(period: PlacedPeriod, indicator: [F64]) -> Ratio {
+  proved require period.end <= indicator.size
+
+  readings = indicator[period.start..period.end]
+  scale = Scale.suiting(readings)
+  var weight = ExactSum()
+  for reading in readings { weight.add(scale.measure(reading)) }
+  Ratio { value: F64(period.total) / weight.value(), scale }
 }
 
-pub fn keep_ratio(edit path: FloatPath, guide: Guide, indicator: [F64]) {
-  proved require guide.end <= indicator.size == path.values.size
-  claim path.values.size == indicator.size
+// Returns the value for a reading of `own`, at the one difference that would meet the period's
+// whole total. The error is just what comes from readings that aren't whole.
+pub fn additive_value(period: PlacedPeriod, indicator: [F64], own: F64) -> Estimate {
+  proved require period.end <= indicator.size
 
-  ratio = guide.overall_ratio(indicator)
-  for step in guide.end..indicator.size {
-    value = ratio.times(indicator[step])
-    path.set(step, Estimate { value, error: steady.rounding_error * value.abs() })
+  // The readings' level cancels out, and they may cancel the total too, so the sum is exact. It's
+  // scaled down, since it could overflow where its mean doesn't.
+  scale = 1.0.ldexp(-64)
+  var sum = ExactSum(), error = 0.0
+  sum.add(scale * F64(period.total >> 32).ldexp(32))
+  sum.add(scale * F64(u32.wrap(period.total)))
+  for reading in indicator[period.start..period.end] {
+    if decimals.short_difference(own, reading) is some(lead) {
+      sum.add(scale * lead)
+      error += error_in(lead)
+    } else {
+      sum.add(scale * own)
+      sum.add(scale * -reading)
+      error += error_in(own) + error_in(reading)
+    }
   }
-}
 
-pub fn keep_difference(edit path: FloatPath, guide: Guide, indicator: [F64]) {
-  proved require guide.end <= indicator.size == path.values.size
-  claim path.values.size == indicator.size
-
-  // The difference may be huge and cancel a reading. So the smallest value is worked out in full,
-  // and the others are measured from it.
-  difference = guide.at_overall_difference(indicator, 0.0).value
-  level = indicator[guide.end..].min_by(reading => (reading + difference).abs()) else return
-  base = guide.at_overall_difference(indicator, level)
-  for step in guide.end..indicator.size {
-    movement = decimals.difference(indicator[step], level)
-    path.set(step, Estimate {
-      value: base.value + movement.value,
-      error: base.error + movement.error + noise * (base.value.abs() + movement.value.abs()),
-    })
-  }
+  length = F64(period.length())
+  Estimate { value: sum.value() / length / scale, error: error / length }
 }

@@ -4,8 +4,8 @@ part of denton
 
 import ../afresh
 import ../bounded { Corridor }
-import ../overall
 import ../paths { FloatPath, Span }
+import ../provisional
 import ../smoothing
 import ../steady { Guide }
 
@@ -25,21 +25,22 @@ fn find_path(
   // The method that's reported is the one that was used.
   claim (smoothing.proportional_path called) == (result.1 is :proportional)
   claim (smoothing.additive_path called) == (result.1 is :additive | :additive_fallback(_))
-  claim if overall.keep_share called { result.1 is :no_indicator }
-  claim if overall.keep_ratio called { result.1 is :proportional }
-  claim if overall.keep_difference called { result.1 is :additive | :additive_fallback(_) }
+  claim if provisional.keep_share called { result.1 is :no_indicator }
+  claim if provisional.keep_ratio called { result.1 is :proportional }
+  claim if provisional.keep_difference called { result.1 is :additive | :additive_fallback(_) }
 
   var (path, method) = smoothest_path(periods, frozen, size, indicator, adjustment, bounds)
   finished = periods.sum(period => period.length)
 
   // The last period is frozen in part, and provisional steps follow it.
   if guide_of(periods, frozen) is some(guide)
-      and guide.end == finished
+      and guide.period.end == finished
       and frozen.size < finished < size {
     match indicator {
-      none => overall.keep_share(edit path, guide)
-      some(readings) if method is :proportional => overall.keep_ratio(edit path, guide, readings)
-      some(readings) => overall.keep_difference(edit path, guide, readings)
+      none => provisional.keep_share(edit path, guide.period)
+      some(readings) if method is :proportional =>
+        provisional.keep_ratio(edit path, guide.period, readings)
+      some(readings) => provisional.keep_difference(edit path, guide.period, readings)
     }
   }
 
@@ -115,15 +116,15 @@ fn guide_of(periods: [Period], frozen: [Int]) -> Guide? {
   claim if result is some(guide) {
     guide.step == frozen.size - 1
       and guide.published == frozen[guide.step]
-      and guide.end <= steps_in(periods)
+      and guide.period.end <= steps_in(periods)
   }
 
   published = try frozen.last()
-  for PlacedPeriod { index, start, end, total } in placed(periods) {
+  for period in placed(periods) {
     invariant _rest.periods == periods and (_rest.index < periods.size or _rest.index == 0)
 
-    if end >= frozen.size or index + 1 == periods.size {
-      return Guide { step: frozen.size - 1, published, start, end, total }
+    if period.end >= frozen.size or period.index + 1 == periods.size {
+      return Guide { step: frozen.size - 1, published, period }
     }
   }
 
