@@ -28,9 +28,9 @@ fn expect_each_path_covered(constraints: [Constraint], indicator: [F64]) {
   ones = List.filled(size, 1.0)
   zeros = List.filled(size, 0.0)
   for (found, weights, offsets) in [
-    (smoothing.even_path(spans, size), ones, zeros),
-    (smoothing.additive_path(spans, indicator), ones, indicator),
-    (smoothing.proportional_path(spans, indicator), indicator, zeros),
+    (smoothing.even_path(none, spans, size), ones, zeros),
+    (smoothing.additive_path(none, spans, indicator), ones, indicator),
+    (smoothing.proportional_path(none, spans, indicator), indicator, zeros),
   ] {
     expect_covered(found, model.exact_path(constraints, weights, offsets), spans)
   }

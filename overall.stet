@@ -1,5 +1,5 @@
 // Spreads one period's whole total evenly, or at one ratio to the indicator, or at one difference
-// from it. Both ends of a path use that: steady.stet for the steady value, and provisional.stet
+// from it. Both ends of a path use that: starting.stet for the steady value, and provisional.stet
 // after a period that's partly frozen.
 
 import math { ExactSum }

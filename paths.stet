@@ -1,11 +1,22 @@
-// The unrounded path, and the sums that it has to meet.
+// The unrounded path, where it starts, and the sums that it has to meet.
 
 import ./estimates { Estimate }
+import ./scaling { Ratio }
 
 // The steps in start..end, whose values have to add up to total. A list of spans has no gaps. The
 // path is 0 before the first, whatever the indicator is there. The list may stop short of the last
 // step, and the ratio stays as it was from there on.
 pub data Span { start: Size, end: Size, total: F64 } where start < end
+
+// The last frozen step, and the value that a path carries on from there.
+pub data Start {
+  step: Size,
+  value: F64,
+  // What an additive steady value may have lost as its readings became floats.
+  error: F64 = 0.0,
+  // The ratio that gave a proportional steady value, which may be too tiny to get it back from.
+  ratio: Ratio? = none,
+}
 
 // The unrounded values, and an estimate of how far floats may have put each from the exact one.
 pub data FloatPath { values: List<F64>, errors: List<F64> } where values.size == errors.size

@@ -15,45 +15,51 @@ import ./bounded { Corridor }
 import ./decimals
 import ./estimates { Estimate, noise }
 import ./float_error
-import ./paths { FloatPath, Span, fit_in }
+import ./paths { FloatPath, Span, Start, fit_in }
 import ./running_sum { RunningSum }
 import ./scaling { Ratio, Scale }
 import ./span_fit
 import ./tridiagonal { Row }
 
-// Returns the path whose ratio to the indicator changes least. With `first_ratio`, the first span
-// is one step, and the path carries on from that ratio in place of the step's own.
+// Returns the path whose ratio to the indicator changes least.
 pub fn proportional_path(
-  take spans: List<Span>,
+  start: Start?,
+  take open: List<Span>,
   indicator: [F64],
-  first_ratio: Ratio? = none,
   corridor: Corridor = Corridor {},
 ) -> FloatPath {
-  proved require if first_ratio is not none {
-    spans.size > 0 and spans[0].end == spans[0].start + 1
-  }
-
-  proved require fit_in(spans, indicator.size)
+  proved require all_fit(start, open, indicator.size)
   proved require every value in indicator { value > 0.0 }
   claim result.values.size == indicator.size
 
-  first = copy spans.first() else return even_path(spans, indicator.size)
+  var spans = spans_from(start, open)
+  first = copy spans.first() else return even_path(none, spans, indicator.size)
   end = spans[spans.size - 1].end
+  start_ratio = start?.ratio
 
-  // The weights' scale doesn't affect the answer, but it could overflow a sum. It suits the spans,
-  // or a first ratio that's all there is to go by.
-  scale = if spans.size == 1 and first_ratio is some(ratio) {
+  // The scale doesn't affect the answer. It suits the spans, or a ratio that's all there is to go
+  // by.
+  scale = if spans.size == 1 and start_ratio is some(ratio) {
     ratio.scale
   } else {
     Scale.suiting(indicator[first.start..max(first.end, end)])
   }
 
-  weights = weights_for(edit spans, indicator, scale, first_ratio)
+  // A reading after the spans may be of any size, so its value is multiplied by it afterward.
+  var weights = List.filled_by(indicator.size, step => {
+    if step < end { scale.measure(indicator[step]) } else { 1.0 }
+  })
+
+  if start_ratio is some(ratio) {
+    // Only the step's ratio reaches its neighbors, so it's given a weight that can't be too tiny.
+    weights[first.start] = 1.0
+    spans[0].total = ratio.on_scale(scale)
+  }
+
   var path = weighted_path(spans, spans, List.filled(spans.size, 0.0), weights)
   if corridor.is_left_by(path, spans) {
-    // A weight that underflows is kept positive, since a limit has to be divided by it.
-    steps = weights_for(edit spans, indicator, scale, first_ratio)
-      .map(weight => span_fit.Step { weight: max(weight, 5e-324), offset: 0.0 })
+    // A weight that underflows is kept positive, since a bound has to be divided by it.
+    steps = weights.map(weight => span_fit.Step { weight: max(weight, 5e-324), offset: 0.0 })
     path = bounded.best_path(spans, steps, List.filled(spans.size, 0.0), corridor)
   }
 
@@ -62,46 +68,40 @@ pub fn proportional_path(
     path.errors[step] = Ratio { value: path.errors[step], scale }.times(indicator[step])
   }
 
-  if first_ratio is not none { path.values[first.start] = first.total }
+  if start_ratio is not none { path.values[first.start] = first.total }
   path
 }
 
-// Returns the indicator as weights, and sets the first span to give `first_ratio`. A reading after
-// the spans may be of any size, so its weight is 1, and its value has to be multiplied by it.
-fn weights_for(
-  edit spans: [Span],
-  indicator: [F64],
-  scale: Scale,
-  first_ratio: Ratio?,
-) -> List<F64> {
-  proved require not spans.is_empty() and fit_in(spans, indicator.size)
-  claim result.size == indicator.size
-  claim spans.size == (old spans).size and fit_in(spans, indicator.size)
-
-  end = spans[spans.size - 1].end
-  var weights = List.filled_by(indicator.size, step => {
-    if step < end { scale.measure(indicator[step]) } else { 1.0 }
-  })
-
-  if first_ratio is some(ratio) {
-    // Only the step's ratio reaches its neighbors, so it's given a weight that can't be too tiny.
-    weights[spans[0].start] = 1.0
-    spans[0].total = ratio.on_scale(scale)
+// The step that a path carries on from is a span of its own, and nothing before it matters.
+fn spans_from(start: Start?, take open: List<Span>) -> List<Span> {
+  claim if start is some(from) {
+    result.first() is some(span)
+      and span.start == from.step == span.end - 1
+      and identical(span.total, from.value)
   }
 
-  weights
+  if start is some(from) {
+    open.insert(0, Span { start: from.step, end: from.step + 1, total: from.value })
+  }
+
+  open
 }
 
-// Returns the path whose difference from the indicator changes least. `first_error` is the error in
-// the first span's total, if that's a steady value.
+spec fn all_fit(start: Start?, open: [Span], size: Int) -> Bool {
+  fit_in(open, size) and if start is some(from) { from.step < size }
+}
+
+// Returns the path whose difference from the indicator changes least.
 pub fn additive_path(
-  spans: [Span],
+  start: Start?,
+  take open: List<Span>,
   indicator: [F64],
-  first_error: F64 = 0.0,
   corridor: Corridor = Corridor {},
 ) -> FloatPath {
-  proved require fit_in(spans, indicator.size)
+  proved require all_fit(start, open, indicator.size)
   claim result.values.size == indicator.size
+
+  spans = spans_from(start, open)
 
   // Each span's movements are measured from its own smallest reading. Any larger level, or one for
   // the whole indicator, could swamp both them and the span's total.
@@ -121,7 +121,7 @@ pub fn additive_path(
       rises[at] = rise.value
       reading_errors[span.start] += rise.error
     } else {
-      reading_errors[span.start] += first_error
+      reading_errors[span.start] += start?.error else 0.0
     }
 
     level_before = level
@@ -156,10 +156,16 @@ pub fn additive_path(
 }
 
 // Returns the path that itself changes least.
-pub fn even_path(spans: [Span], size: Size, corridor: Corridor = Corridor {}) -> FloatPath {
-  proved require fit_in(spans, size)
+pub fn even_path(
+  start: Start?,
+  take open: List<Span>,
+  size: Size,
+  corridor: Corridor = Corridor {},
+) -> FloatPath {
+  proved require all_fit(start, open, size)
   claim result.values.size == size
 
+  spans = spans_from(start, open)
   rises = List.filled(spans.size, 0.0)
   var path = weighted_path(spans, spans, rises, List.filled(size, 1.0))
   if corridor.is_left_by(path, spans) {

@@ -36,7 +36,7 @@ test "the even path is the model's" (steps: Steps) {
   constraints = constraints_of(steps)
   if constraints.is_empty() { return }
   expected = model.best_path(constraints, steps.map(_ => 1.0), steps.map(_ => 0.0))
-  expect_close(even_path(spans_of(constraints), steps.size), expected)
+  expect_close(even_path(none, spans_of(constraints), steps.size), expected)
 }
 
 test "the additive path is the model's, whatever the indicator's level" (steps: Steps) {
@@ -45,7 +45,7 @@ test "the additive path is the model's, whatever the indicator's level" (steps: 
   level = each(0.0, -1e15)
   indicator = steps.map(step => level + F64(step.digit * (step.power - 50)))
   expected = model.best_path(constraints, steps.map(_ => 1.0), indicator)
-  expect_close(additive_path(spans_of(constraints), indicator), expected)
+  expect_close(additive_path(none, spans_of(constraints), indicator), expected)
 }
 
 fn expect_proportional(steps: [Step]) {
@@ -53,7 +53,7 @@ fn expect_proportional(steps: [Step]) {
   if constraints.is_empty() { return }
   indicator = steps.map(step => F64(step.digit).ldexp(step.power))
   expected = model.best_path(constraints, indicator, steps.map(_ => 0.0))
-  found = proportional_path(spans_of(constraints), indicator).values
+  found = proportional_path(none, spans_of(constraints), indicator).values
 
   // A value is the sum of a pull from each total. Where huge pulls cancel out, floats still leave
   // an error in proportion to them. Elsewhere the usual tolerance applies.
@@ -115,9 +115,9 @@ test "each path is the model's, over uneven weeks, months, quarters and years of
   ones = List.filled(size, 1.0)
   zeros = List.filled(size, 0.0)
   for (found, weights, offsets) in [
-    (even_path(spans, size), ones, zeros),
-    (additive_path(spans, indicator), ones, indicator),
-    (proportional_path(spans, indicator), indicator, zeros),
+    (even_path(none, spans, size), ones, zeros),
+    (additive_path(none, spans, indicator), ones, indicator),
+    (proportional_path(none, spans, indicator), indicator, zeros),
   ] {
     expect_close(found, model.exact_path(constraints, weights, offsets).floats())
   }
@@ -128,7 +128,7 @@ test "the proportional path is the same at either end of a float's range" {
   indicator = [7.0, 5.0, 6.0, 7.0, 3.0, 4.0]
   power = each(-1074, 1021)
   scaled = indicator.map(value => value.ldexp(power))
-  expect proportional_path(spans, scaled) == proportional_path(spans, indicator)
+  expect proportional_path(none, spans, scaled) == proportional_path(none, spans, indicator)
 }
 
 // These spans are too long for the model. But for two of equal length the answer is known: a
@@ -145,5 +145,8 @@ test "long spans lose no accuracy" {
     Span { start: length, end: 2 * length, total: rise * n },
   ]
 
-  expect_close(even_path(spans, 2 * length), first + first.reversed().map(value => rise - value))
+  expect_close(
+    even_path(none, spans, 2 * length),
+    first + first.reversed().map(value => rise - value),
+  )
 }

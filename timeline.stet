@@ -9,3 +9,11 @@ pub fn PlacedPeriod.length(self) -> Size { @end - @start }
 pub fn frozen_in(period: PlacedPeriod, frozen: [Int]) -> [Int] {
   frozen[min(period.start, frozen.size)..min(period.end, frozen.size)]
 }
+
+// The published values, and the last one's guide period. That's the period that it's in, or the
+// last period if it's in the unfinished one. There's none if nothing is frozen, or with no periods.
+pub data History { frozen: [Int], guide: PlacedPeriod? }
+
+pub spec fn History.fits_in(self, size: Int) -> Bool {
+  @frozen.size <= size and if @guide is some(period) { period.end <= size }
+}
