@@ -8,63 +8,35 @@
 
 import ./bounds { FloatBounds }
 import ./estimates { Estimate, noise }
-import ./paths { FloatPath, Span, fit_in }
+import ./paths { FloatPath }
+import ./problem { Problem }
 import ./span_fit { Fit, Response, Step }
 import ./tridiagonal { Row }
-
-// Bounds on every value from this step on.
-pub data Corridor { start: Size = 0, bounds: FloatBounds = FloatBounds {} }
-
-// Whether a value in the spans is outside the corridor by more than float error, or has overflowed.
-pub fn Corridor.is_left_by(self, path: FloatPath, spans: [Span]) -> Bool {
-  proved require fit_in(spans, path.values.size)
-
-  if @bounds == FloatBounds {} { return false }
-  for step in @start..(spans.last()?.end else 0) {
-    (value, error) = (path.values[step], path.errors[step])
-    if not (error.is_finite() and @bounds.floor - error <= value <= @bounds.ceiling + error) {
-      return true
-    }
-  }
-
-  false
-}
-
-// Cuts each value in the corridor to the bound that it passes, if any.
-pub fn Corridor.cut(self, take path: FloatPath) -> FloatPath {
-  claim result.values.size == path.values.size
-
-  for step in @start..path.values.size {
-    value = path.values[step]
-    if value < @bounds.floor or value > @bounds.ceiling {
-      path.values[step] = if value < @bounds.floor { @bounds.floor } else { @bounds.ceiling }
-      path.errors[step] = 0.0
-    }
-  }
-
-  path
-}
 
 // The search ends by itself, in a few rounds. But where floats have lost the path's shape, their
 // errors can keep it going. Every round's path meets the totals inside the bounds.
 const max_rounds = 200
 
-// Returns the path that's best for the spans, inside the corridor, which has to leave each total
-// within reach. After the last span the ratio stays as it was, whatever the bounds are. A span's
-// rise is a jump in the ratio at its start that doesn't count as a change.
-pub fn best_path(spans: [Span], steps: [Step], rises: [F64], corridor: Corridor) -> FloatPath {
-  proved require fit_in(spans, steps.size) and rises.size == spans.size
-  claim result.values.size == steps.size
+// After the last span the ratio stays as it was, whatever the bounds are.
+pub fn best_path(problem: Problem) -> FloatPath {
+  proved require problem.is_sound()
+  claim result.values.size == problem.weights.size
 
-  problem = Problem { spans, steps, rises, corridor }
-  knots = problem.best_knots()
+  // A weight that has underflowed is kept positive, since a bound has to be divided by it.
+  steps = List.filled_by(problem.weights.size, step => {
+    Step { weight: max(problem.weights[step], 5e-324), offset: problem.offset(step) }
+  })
+
+  spans = problem.spans
+  search = Search { problem, steps }
+  knots = search.best_knots()
   var path = FloatPath {
     values: List.filled(steps.size, 0.0),
     errors: List.filled(steps.size, 0.0),
   }
 
   for at, span in spans {
-    var fit = problem.fit(at, knots[at], knots[at + 1])
+    var fit = search.fit(at, knots[at], knots[at + 1])
     if at + 1 == spans.size {
       for step in steps[span.end..] { fit.values.push(step.at(fit.last_ratio)) }
     }
@@ -75,26 +47,26 @@ pub fn best_path(spans: [Span], steps: [Step], rises: [F64], corridor: Corridor)
   path
 }
 
-data Problem { spans: [Span], steps: [Step], rises: [F64], corridor: Corridor }
+data Search { problem: Problem, steps: [Step] }
 
-spec fn Problem.is_sound(self) -> Bool {
-  fit_in(@spans, @steps.size) and @rises.size == @spans.size
+spec fn Search.is_sound(self) -> Bool {
+  @problem.is_sound() and @steps.size == @problem.weights.size
 }
 
 // A knot's ratio is measured as the span before it measures its own.
-fn Problem.fit(self, at: Size, left: Estimate, right: Estimate) -> Fit {
-  proved require @is_sound() and at < @spans.size
-  claim result.values.size == @spans[at].end - @spans[at].start
+fn Search.fit(self, at: Size, left: Estimate, right: Estimate) -> Fit {
+  proved require @is_sound() and at < @problem.spans.size
+  claim result.values.size == @problem.spans[at].end - @problem.spans[at].start
 
-  span = @spans[at]
-  rise = @rises[at]
-  bounds = if span.start < @corridor.start { FloatBounds {} } else { @corridor.bounds }
+  span = @problem.spans[at]
+  rise = @problem.rise(at)
+  bounds = if at < @problem.first_open() { FloatBounds {} } else { @problem.bounds }
   risen = Estimate { value: left.value + rise, error: left.error + noise * rise.abs() }
   span_fit.best(@steps[span.start..span.end], span.total, bounds, risen, right)
 }
 
-fn Problem.response(self, at: Size, knots: [F64]) -> Response {
-  proved require @is_sound() and at < @spans.size == knots.size - 1
+fn Search.response(self, at: Size, knots: [F64]) -> Response {
+  proved require @is_sound() and at < @problem.spans.size == knots.size - 1
 
   @fit(at, Estimate.with_noise(knots[at]), Estimate.with_noise(knots[at + 1])).response
 }
@@ -106,22 +78,26 @@ data Guess { knots: List<F64>, responses: List<Response> } where knots.size == r
 // bound too, and each round then only doubles the free ones. So a knot starts at a bound, if that's
 // nearer than 0 to the mean of the span before it. The first open span stands in where there's
 // none.
-fn Problem.starting_knot(self, at: Size) -> F64 {
-  proved require @is_sound() and at <= @spans.size
+fn Search.starting_knot(self, at: Size) -> F64 {
+  proved require @is_sound() and at <= @problem.spans.size
 
-  span = @spans[max(at - 1, 0)..].first_where(each => each.start >= @corridor.start) else return 0.0
+  span = @problem.spans.get(max(at - 1, @problem.first_open())) else return 0.0
   length = F64(span.end - span.start)
-  totals = [0.0, @corridor.bounds.floor * length, @corridor.bounds.ceiling * length]
+  totals = [0.0, @problem.bounds.floor * length, @problem.bounds.ceiling * length]
   nearest = totals.min_by(total => (total - span.total).abs()) else never
   nearest / @steps[span.start..span.end].sum(step => step.weight)
 }
 
-fn Problem.best_knots(self) -> List<Estimate> {
+fn Search.best_knots(self) -> List<Estimate> {
   proved require @is_sound()
-  claim result.size == @spans.size + 1
+  claim result.size == @problem.spans.size + 1
 
-  knots = List.filled_by(@spans.size + 1, at => @starting_knot(at))
-  var guess = Guess { knots, responses: List.filled_by(@spans.size, at => @response(at, knots)) }
+  knots = List.filled_by(@problem.spans.size + 1, at => @starting_knot(at))
+  var guess = Guess {
+    knots,
+    responses: List.filled_by(@problem.spans.size, at => @response(at, knots)),
+  }
+
   for _ in 0..max_rounds {
     rows = guess.equations()
     if rows.all(row => row.target == 0.0) { break }
@@ -139,13 +115,13 @@ fn Problem.best_knots(self) -> List<Estimate> {
 }
 
 // Makes Newton's move, or else the first of half of it, a quarter and so on that's sure to help.
-fn Problem.improved(self, from: Guess, take move: List<F64>) -> Guess {
-  proved require @is_sound() and from.responses.size == @spans.size == move.size - 1
-  claim result.responses.size == @spans.size
+fn Search.improved(self, from: Guess, take move: List<F64>) -> Guess {
+  proved require @is_sound() and from.responses.size == @problem.spans.size == move.size - 1
+  claim result.responses.size == @problem.spans.size
 
   loop {
     knots = List.filled_by(move.size, at => from.knots[at] + move[at])
-    responses = List.filled_by(@spans.size, at => {
+    responses = List.filled_by(@problem.spans.size, at => {
       is_unmoved = knots[at] == from.knots[at] and knots[at + 1] == from.knots[at + 1]
       if is_unmoved { from.responses[at] } else { @response(at, knots) }
     })

@@ -49,9 +49,9 @@ fn Case.bounds(self) -> FloatBounds {
 }
 
 fn Case.path(self) -> FloatPath {
-  steps = List.filled_by(@weights.size, at => Step { weight: @weights[at], offset: @offsets[at] })
-  corridor = Corridor { start: @band.start, bounds: @bounds() }
-  best_path(spans_of(@constraints), steps, @constraints.map(_ => 0.0), corridor)
+  spans = spans_of(@constraints)
+  carries_on = @band.start > 0
+  best_path(Problem { spans, weights: @weights, offsets: @offsets, bounds: @bounds(), carries_on })
 }
 
 // The error's estimate has to cover the real one, and be as small as README.md says.

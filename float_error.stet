@@ -7,34 +7,58 @@
 
 import ./estimates { noise }
 import ./paths { Span, fit_in }
+import ./problem { Problem }
 
-// Returns an error for each step of the path that has these spans and weights. `span_weights` has
-// the sum of the weights in each span.
-pub fn estimate(spans: [Span], span_weights: [F64], take weights: List<F64>) -> List<F64> {
-  proved require fit_in(spans, weights.size) and span_weights.size == spans.size
-  claim result.size == weights.size
+// Returns an error for each step of the unbounded path. `span_weights` has the sum of the weights
+// in each span.
+pub fn estimate(problem: Problem, span_weights: [F64]) -> List<F64> {
+  proved require problem.is_sound() and span_weights.size == problem.spans.size
+  claim result.size == problem.weights.size
 
-  for edit weight in weights[..spans.first()?.start else weights.size] { weight = 0.0 }
-
-  pulls = pulls_on(spans, span_weights)
+  Problem { spans, weights, .. } = problem
+  sizes = List.filled_by(spans.size, at => gross_size(problem, at))
+  pulls = pulls_on(spans, List.filled_by(spans.size, at => sizes[at] / span_weights[at]))
+  var errors = List.filled(weights.size, 0.0), ratio_error = 0.0
   for at, span in spans {
     whole = span_weights[at]
-    level_error = noise * span.total.abs() / whole
+    level_error = noise * sizes[at] / whole
     shape_error = 2.0 * noise * F64(span.end - span.start).sqrt() * pulls[at]
 
     // The total fixes the span's level, so a step that has all of its weight has no shape to miss.
-    var ratio_error = 0.0
-    for edit weight in weights[span.start..span.end] {
-      ratio_error = level_error + shape_error * (1.0 - weight / whole)
-      weight *= ratio_error
-    }
-
-    if at + 1 == spans.size {
-      for edit weight in weights[span.end..] { weight *= ratio_error }
+    for step in span.start..span.end {
+      ratio_error = level_error + shape_error * (1.0 - weights[step] / whole)
+      errors[step] = weights[step] * ratio_error
     }
   }
 
-  weights
+  for step in (spans.last()?.end else 0)..weights.size {
+    errors[step] = weights[step] * ratio_error
+  }
+
+  if problem.offsets is some(offsets) {
+    for step, offset in offsets { errors[step] += noise * offset.abs() }
+  }
+
+  errors
+}
+
+// Returns the size of all that a span's ratios are worked out from. Offsets that cancel each other,
+// or the total, still leave their errors behind. So do the rises on either side of the span, at
+// each change within it.
+fn gross_size(problem: Problem, at: Size) -> F64 {
+  proved require problem.is_sound() and at < problem.spans.size
+
+  span = problem.spans[at]
+  var size = span.total.abs()
+  if problem.offsets is some(offsets) {
+    size += offsets[span.start..span.end].sum(offset => offset.abs())
+  }
+
+  if problem.rises is some(rises) {
+    size += F64(span.end - span.start - 1) * rises[at..].first_items(2).sum(rise => rise.abs())
+  }
+
+  size
 }
 
 // Adds what an additive path can miss by for the errors in its readings. Each moves its own step.
@@ -44,30 +68,27 @@ pub fn with_readings(take errors: List<F64>, spans: [Span], reading_errors: [F64
   claim result.size == reading_errors.size
 
   if reading_errors.all(error => error == 0.0) { return errors }
-  worst = spans.map(span => {
-    Span { ..span, total: reading_errors[span.start..span.end].max() else never }
-  })
-
-  pulls = pulls_on(worst, List.filled(spans.size, 1.0))
-  for at, span in worst {
+  worst = spans.map(span => reading_errors[span.start..span.end].max() else never)
+  pulls = pulls_on(spans, worst)
+  for at, span in spans {
     end = if at + 1 < spans.size { span.end } else { errors.size }
     for step in span.start..end {
-      errors[step] += reading_errors[step] + max(span.total, pulls[at])
+      errors[step] += reading_errors[step] + max(worst[at], pulls[at])
     }
   }
 
   errors
 }
 
-// Returns the size of the largest mean ratio that bends each span, allowing for its distance.
-fn pulls_on(spans: [Span], span_weights: [F64]) -> List<F64> {
-  proved require span_weights.size == spans.size
+// Takes the size of each span's own pull on the ratios. Returns the largest that bends each span,
+// allowing for its distance.
+fn pulls_on(spans: [Span], take pulls: List<F64>) -> List<F64> {
+  proved require pulls.size == spans.size
   claim result.size == spans.size
 
   // A span with no neighbor isn't bent at all.
   if spans.size == 1 { return [0.0] }
 
-  var pulls = List.filled_by(spans.size, at => spans[at].total.abs() / span_weights[at])
   var from_before = 0.0, from_after = 0.0
   for at, span in spans { pass_through(span, edit pulls[at], edit from_before) }
   for at, span in reverse spans { pass_through(span, edit pulls[at], edit from_after) }

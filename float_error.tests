@@ -77,7 +77,8 @@ fn last_error(lengths: [Size]) -> F64 {
     start += length
   }
 
-  estimate(spans, spans.map(span => F64(span.end - span.start)), List.filled(start, 1.0))[start - 1]
+  weights = List.filled(start, 1.0)
+  estimate(Problem { spans, weights }, spans.map(span => F64(span.end - span.start)))[start - 1]
 }
 
 test "a huge total adds nothing to the estimate far away, or beyond a single step" {

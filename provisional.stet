@@ -4,6 +4,7 @@
 // That's for a last period that's partly frozen. Its open steps have to make up for whatever the
 // frozen ones missed, so the latest ratio overshoots, and publishing it would start a swing.
 
+import ./bounds { FloatBounds }
 import ./decimals
 import ./estimates { Estimate, noise }
 import ./overall
@@ -46,4 +47,19 @@ pub fn keep_difference(edit path: FloatPath, guide: PlacedPeriod, indicator: [F6
       error: base.error + movement.error + noise * (base.value.abs() + movement.value.abs()),
     })
   }
+}
+
+// Cuts each value from `start` on to the bound that it passes, if any.
+pub fn cut(take path: FloatPath, start: Size, bounds: FloatBounds) -> FloatPath {
+  claim result.values.size == path.values.size
+
+  for step in start..path.values.size {
+    value = path.values[step]
+    if value < bounds.floor or value > bounds.ceiling {
+      path.values[step] = if value < bounds.floor { bounds.floor } else { bounds.ceiling }
+      path.errors[step] = 0.0
+    }
+  }
+
+  path
 }

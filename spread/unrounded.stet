@@ -3,7 +3,6 @@
 part of denton
 
 import ../afresh
-import ../bounded { Corridor }
 import ../paths { FloatPath, Span, Start }
 import ../provisional
 import ../smoothing
@@ -44,7 +43,7 @@ fn find_path(
     }
   }
 
-  (Corridor { start: max(frozen.size, finished), bounds: bounds.in_floats() }.cut(path), method)
+  (provisional.cut(path, max(frozen.size, finished), bounds.in_floats()), method)
 }
 
 // Returns the path that meets the totals inside the bounds, and then keeps its latest ratio or
@@ -71,17 +70,17 @@ fn smoothest_path(
 
   history = history_of(periods, frozen)
   open = open_spans(periods, frozen)
-  corridor = Corridor { start: frozen.size, bounds: bounds.in_floats() }
+  floats = bounds.in_floats()
   readings = indicator
-    else return (smoothing.even_path(starting.even(history), open, size, corridor), :no_indicator)
+    else return (smoothing.even_path(starting.even(history), open, size, floats), :no_indicator)
 
   method = method_for(readings, adjustment)
   if method is :proportional {
     start = starting.proportional(history, open, readings)
-    return (smoothing.proportional_path(start, open, readings, corridor), method)
+    return (smoothing.proportional_path(start, open, readings, floats), method)
   }
 
-  (smoothing.additive_path(starting.additive(history, readings), open, readings, corridor), method)
+  (smoothing.additive_path(starting.additive(history, readings), open, readings, floats), method)
 }
 
 fn method_for(readings: [F64], adjustment: Adjustment) -> Method {
