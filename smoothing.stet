@@ -4,8 +4,8 @@
 
 import ./bounded
 import ./bounds { FloatBounds }
-import ./decimals
 import ./float_error
+import ./movements
 import ./paths { FloatPath, Span, Start, fit_in }
 import ./problem { Problem }
 import ./scaling { Ratio, Scale }
@@ -67,35 +67,19 @@ pub fn additive_path(
   claim result.values.size == indicator.size
 
   spans = spans_from(start, open)
-
-  // Each span's movements are measured from its own smallest reading. Any larger level, or one for
-  // the whole indicator, could swamp both them and the span's total.
-  var movements = List.filled(indicator.size, 0.0), rises = List.filled(spans.size, 0.0)
-  var reading_errors = List.filled(indicator.size, 0.0), level_before = 0.0
-  for at, span in spans {
-    level = indicator[span.start..span.end].min_by(value => value.abs()) else never
-    end = if at + 1 < spans.size { span.end } else { indicator.size }
-    for step in span.start..end {
-      movement = decimals.difference(indicator[step], level)
-      movements[step] = movement.value
-      reading_errors[step] = movement.error
-    }
-
-    if at > 0 {
-      rise = decimals.difference(level, level_before)
-      rises[at] = rise.value
-      reading_errors[span.start] += rise.error
-    } else {
-      reading_errors[span.start] += start?.error else 0.0
-    }
-
-    level_before = level
-  }
-
+  var moved = movements.measure(spans, indicator)
   weights = List.filled(indicator.size, 1.0)
-  carries_on = start is not none
-  path = solve(Problem { spans, weights, offsets: movements, rises, bounds, carries_on })
-  errors = float_error.with_readings(take path.errors, spans, reading_errors)
+  path = solve(Problem {
+    spans,
+    weights,
+    offsets: moved.offsets,
+    rises: moved.rises,
+    bounds,
+    carries_on: start is not none,
+  })
+
+  if start is some(from) { moved.reading_errors[from.step] += from.error }
+  errors = float_error.with_readings(take path.errors, spans, moved.reading_errors)
   FloatPath { values: take path.values, errors }
 }
 
