@@ -8,7 +8,7 @@
 
 import ./bounds { FloatBounds }
 import ./estimates { Estimate, noise }
-import ./paths { FloatPath }
+import ./paths { FirmPath, FloatPath }
 import ./problem { Problem }
 import ./span_fit { Fit, Response, Step }
 import ./tridiagonal { Row }
@@ -17,17 +17,16 @@ import ./tridiagonal { Row }
 // errors can keep it going. Every round's path meets the totals inside the bounds.
 const max_rounds = 200
 
-// After the last span the ratio stays as it was, whatever the bounds are.
-pub fn best_path(problem: Problem) -> FloatPath {
+// Returns the path with its last step's ratio.
+pub fn best_path(problem: Problem) -> FirmPath<Estimate> {
   proved require problem.is_sound()
-  claim result.values.size == problem.weights.size
+  claim result.path.values.size == problem.weights.size
 
   // A weight that has underflowed is kept positive, since a bound has to be divided by it.
   steps = List.filled_by(problem.weights.size, step => {
     Step { weight: max(problem.weights[step], 5e-324), offset: problem.offset(step) }
   })
 
-  spans = problem.spans
   search = Search { problem, steps }
   knots = search.best_knots()
   var path = FloatPath {
@@ -35,16 +34,14 @@ pub fn best_path(problem: Problem) -> FloatPath {
     errors: List.filled(steps.size, 0.0),
   }
 
-  for at, span in spans {
-    var fit = search.fit(at, knots[at], knots[at + 1])
-    if at + 1 == spans.size {
-      for step in steps[span.end..] { fit.values.push(step.at(fit.last_ratio)) }
-    }
-
+  var latest = Estimate { value: 0.0, error: 0.0 }
+  for at, span in problem.spans {
+    fit = search.fit(at, knots[at], knots[at + 1])
     for step, estimate in fit.values { path.set(span.start + step, estimate) }
+    latest = fit.last_ratio
   }
 
-  path
+  FirmPath { path, latest }
 }
 
 data Search { problem: Problem, steps: [Step] }

@@ -9,11 +9,11 @@ import ./estimates { noise }
 import ./paths { Span, fit_in }
 import ./problem { Problem }
 
-// Returns an error for each step of the unbounded path. `span_weights` has the sum of the weights
-// in each span.
-pub fn estimate(problem: Problem, span_weights: [F64]) -> List<F64> {
+// Returns an error for each step of the unbounded path, and one for its last ratio. `span_weights`
+// has the sum of the weights in each span.
+pub fn estimate(problem: Problem, span_weights: [F64]) -> (List<F64>, F64) {
   proved require problem.is_sound() and span_weights.size == problem.spans.size
-  claim result.size == problem.weights.size
+  claim result.0.size == problem.weights.size
 
   Problem { spans, weights, .. } = problem
   sizes = List.filled_by(spans.size, at => gross_size(problem, at))
@@ -31,15 +31,11 @@ pub fn estimate(problem: Problem, span_weights: [F64]) -> List<F64> {
     }
   }
 
-  for step in (spans.last()?.end else 0)..weights.size {
-    errors[step] = weights[step] * ratio_error
-  }
-
   if problem.offsets is some(offsets) {
     for step, offset in offsets { errors[step] += noise * offset.abs() }
   }
 
-  errors
+  (errors, ratio_error)
 }
 
 // Returns the size of all that a span's ratios are worked out from. Offsets that cancel each other,
@@ -63,21 +59,20 @@ fn gross_size(problem: Problem, at: Size) -> F64 {
 
 // Adds what an additive path can miss by for the errors in its readings. Each moves its own step.
 // It also moves the rest of its span, which still has to meet its total, and bends those nearby.
-pub fn with_readings(take errors: List<F64>, spans: [Span], reading_errors: [F64]) -> List<F64> {
+// Returns what that second part comes to in the last span.
+pub fn add_from_readings(edit errors: [F64], spans: [Span], reading_errors: [F64]) -> F64 {
   proved require fit_in(spans, errors.size) and reading_errors.size == errors.size
-  claim result.size == reading_errors.size
 
-  if reading_errors.all(error => error == 0.0) { return errors }
+  if reading_errors.all(error => error == 0.0) { return 0.0 }
   worst = spans.map(span => reading_errors[span.start..span.end].max() else never)
   pulls = pulls_on(spans, worst)
+  var span_error = 0.0
   for at, span in spans {
-    end = if at + 1 < spans.size { span.end } else { errors.size }
-    for step in span.start..end {
-      errors[step] += reading_errors[step] + max(worst[at], pulls[at])
-    }
+    span_error = max(worst[at], pulls[at])
+    for step in span.start..span.end { errors[step] += reading_errors[step] + span_error }
   }
 
-  errors
+  span_error
 }
 
 // Takes the size of each span's own pull on the ratios. Returns the largest that bends each span,

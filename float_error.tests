@@ -23,16 +23,8 @@ pub fn expect_covered(found: FloatPath, exact: ExactPath, spans: [Span]) {
 }
 
 fn expect_each_path_covered(constraints: [Constraint], indicator: [F64]) {
-  spans = spans_of(constraints)
-  size = indicator.size
-  ones = List.filled(size, 1.0)
-  zeros = List.filled(size, 0.0)
-  for (found, weights, offsets) in [
-    (smoothing.even_path(none, spans, size), ones, zeros),
-    (smoothing.additive_path(none, spans, indicator), ones, indicator),
-    (smoothing.proportional_path(none, spans, indicator), indicator, zeros),
-  ] {
-    expect_covered(found, model.exact_path(constraints, weights, offsets), spans)
+  for (found, exact) in smoothing.by_each_method(constraints, indicator) {
+    expect_covered(found, exact, spans_of(constraints))
   }
 }
 
@@ -78,7 +70,7 @@ fn last_error(lengths: [Size]) -> F64 {
   }
 
   weights = List.filled(start, 1.0)
-  estimate(Problem { spans, weights }, spans.map(span => F64(span.end - span.start)))[start - 1]
+  estimate(Problem { spans, weights }, spans.map(span => F64(span.end - span.start))).0[start - 1]
 }
 
 test "a huge total adds nothing to the estimate far away, or beyond a single step" {

@@ -13,6 +13,7 @@ pub data Movements {
   rises: List<F64>,
   // For each step, what its offset and any rise there lost as the readings became floats.
   reading_errors: List<F64>,
+  last_level: F64,
 }
 
 pub fn measure(spans: [Span], indicator: [F64]) -> Movements {
@@ -24,8 +25,7 @@ pub fn measure(spans: [Span], indicator: [F64]) -> Movements {
   var reading_errors = List.filled(indicator.size, 0.0), last_level = 0.0
   for at, span in spans {
     level = indicator[span.start..span.end].min_by(value => value.abs()) else never
-    end = if at + 1 < spans.size { span.end } else { indicator.size }
-    for step in span.start..end {
+    for step in span.start..span.end {
       movement = decimals.difference(indicator[step], level)
       offsets[step] = movement.value
       reading_errors[step] = movement.error
@@ -40,5 +40,5 @@ pub fn measure(spans: [Span], indicator: [F64]) -> Movements {
     last_level = level
   }
 
-  Movements { offsets, rises, reading_errors }
+  Movements { offsets, rises, reading_errors, last_level }
 }

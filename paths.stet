@@ -4,8 +4,7 @@ import ./estimates { Estimate }
 import ./scaling { Ratio }
 
 // The steps in start..end, whose values have to add up to total. A list of spans has no gaps. The
-// path is 0 before the first, whatever the indicator is there. The list may stop short of the last
-// step, and the ratio stays as it was from there on.
+// path is 0 before the first, whatever the indicator is there.
 pub data Span { start: Size, end: Size, total: F64 } where start < end
 
 // The last frozen step, and the value that a path carries on from there.
@@ -27,6 +26,10 @@ pub fn FloatPath.set(edit self, step: Size, estimate: Estimate) {
   @values[step] = estimate.value
   @errors[step] = estimate.error
 }
+
+// A path as far as the last step that isn't provisional. `latest` says how it stands to the
+// indicator there.
+pub data FirmPath<Latest> { path: FloatPath, latest: Latest }
 
 pub spec fn fit_in(spans: [Span], size: Int) -> Bool {
   every span in spans { span.end <= size }

@@ -7,11 +7,9 @@
 pub type Scale { power: Power }
 type Power = Int where -1100 <= it <= 1100
 
-// Returns the scale that puts the largest reading between a half and 1.
+// Returns the scale that puts the largest reading, if there is one, between a half and 1.
 pub fn Scale.suiting(readings: [F64]) -> Scale {
-  require not readings.is_empty()
-
-  largest = readings.max() else never
+  largest = readings.max() else return Scale { power: 0 }
   Scale { power: largest.frexp().1 }
 }
 

@@ -1,75 +1,89 @@
-// Finds the unrounded path, by Denton's first-difference method with Cholette's free start.
+// Finds the firm part of the unrounded path, by Denton's first-difference method. With no Start, it
+// has Cholette's free one.
 //
-// Each method is put as a Problem, and then they're all solved in the same way.
+// Each method is put as a Problem, and then they're all solved in the same way. `open` is the spans
+// after the frozen steps.
 
 import ./bounded
 import ./bounds { FloatBounds }
+import ./estimates { Estimate }
 import ./float_error
 import ./movements
-import ./paths { FloatPath, Span, Start, fit_in }
+import ./paths { FirmPath, Span, Start, fit_in }
 import ./problem { Problem }
-import ./scaling { Ratio, Scale }
+import ./scaling { Scale }
 import ./unbounded
 
-// Returns the path whose ratio to the indicator changes least.
+// Returns the path that itself changes least, with its last value.
+pub fn even_path(
+  start: Start?,
+  take open: List<Span>,
+  steps: Size,
+  bounds: FloatBounds,
+) -> FirmPath<Estimate> {
+  proved require all_fit(start, open, steps)
+  claim result.path.values.size == steps
+
+  spans = spans_from(start, open)
+  weights = List.filled(steps, 1.0)
+  solve(Problem { spans, weights, bounds, carries_on: start is not none })
+}
+
+// `ratio` is the value for a reading that the scale measures as 1.
+pub data LatestRatio { ratio: Estimate, scale: Scale }
+
+// Returns the path whose ratio to the firm steps' readings changes least.
 pub fn proportional_path(
   start: Start?,
   take open: List<Span>,
-  indicator: [F64],
-  bounds: FloatBounds = FloatBounds {},
-) -> FloatPath {
-  proved require all_fit(start, open, indicator.size)
-  proved require every value in indicator { value > 0.0 }
-  claim result.values.size == indicator.size
+  readings: [F64],
+  bounds: FloatBounds,
+) -> FirmPath<LatestRatio> {
+  proved require all_fit(start, open, readings.size)
+  proved require every reading in readings { reading > 0.0 }
+  claim result.path.values.size == readings.size
 
   var spans = spans_from(start, open)
-  first = copy spans.first() else return even_path(none, spans, indicator.size)
-  end = spans[spans.size - 1].end
-  start_ratio = start?.ratio
 
-  // The scale doesn't affect the answer. It suits the spans, or a ratio that's all there is to go
-  // by.
-  scale = if spans.size == 1 and start_ratio is some(ratio) {
+  // The scale doesn't affect the answer. It suits the spans, or a ratio that's all there is.
+  scale = if spans.size == 1 and start?.ratio is some(ratio) {
     ratio.scale
   } else {
-    Scale.suiting(indicator[first.start..max(first.end, end)])
+    Scale.suiting(readings[(spans.first()?.start else 0)..])
   }
 
-  // A reading after the spans may be of any size, so its value is multiplied by it afterward.
-  var weights = List.filled_by(indicator.size, step => {
-    if step < end { scale.measure(indicator[step]) } else { 1.0 }
-  })
-
-  if start_ratio is some(ratio) {
+  var weights = readings.map(reading => scale.measure(reading))
+  if start is some(from) and from.ratio is some(ratio) {
     // Only the step's ratio reaches its neighbors, so it's given a weight that can't be too tiny.
-    weights[first.start] = 1.0
+    weights[from.step] = 1.0
     spans[0].total = ratio.on_scale(scale)
   }
 
-  var path = solve(Problem { spans, weights, bounds, carries_on: start is not none })
-  for step in end..indicator.size {
-    path.values[step] = Ratio { value: path.values[step], scale }.times(indicator[step])
-    path.errors[step] = Ratio { value: path.errors[step], scale }.times(indicator[step])
-  }
+  var firm = solve(Problem { spans, weights, bounds, carries_on: start is not none })
 
-  if start_ratio is not none { path.values[first.start] = first.total }
-  path
+  // With that weight, the solver returns the step's ratio in place of its value.
+  if start is some(from) and from.ratio is not none { firm.path.values[from.step] = from.value }
+  FirmPath { path: take firm.path, latest: LatestRatio { ratio: firm.latest, scale } }
 }
 
-// Returns the path whose difference from the indicator changes least.
+// `at_level` is the value for a reading of `level`. A plain difference could be too large to hold
+// its fraction. The errors in the firm steps' readings may have moved it by `reading_error` more.
+pub data LatestDifference { level: F64, at_level: Estimate, reading_error: F64 }
+
+// Returns the path whose difference from the firm steps' readings changes least.
 pub fn additive_path(
   start: Start?,
   take open: List<Span>,
-  indicator: [F64],
-  bounds: FloatBounds = FloatBounds {},
-) -> FloatPath {
-  proved require all_fit(start, open, indicator.size)
-  claim result.values.size == indicator.size
+  readings: [F64],
+  bounds: FloatBounds,
+) -> FirmPath<LatestDifference> {
+  proved require all_fit(start, open, readings.size)
+  claim result.path.values.size == readings.size
 
   spans = spans_from(start, open)
-  var moved = movements.measure(spans, indicator)
-  weights = List.filled(indicator.size, 1.0)
-  path = solve(Problem {
+  var moved = movements.measure(spans, readings)
+  weights = List.filled(readings.size, 1.0)
+  var firm = solve(Problem {
     spans,
     weights,
     offsets: moved.offsets,
@@ -79,23 +93,9 @@ pub fn additive_path(
   })
 
   if start is some(from) { moved.reading_errors[from.step] += from.error }
-  errors = float_error.with_readings(take path.errors, spans, moved.reading_errors)
-  FloatPath { values: take path.values, errors }
-}
-
-// Returns the path that itself changes least.
-pub fn even_path(
-  start: Start?,
-  take open: List<Span>,
-  size: Size,
-  bounds: FloatBounds = FloatBounds {},
-) -> FloatPath {
-  proved require all_fit(start, open, size)
-  claim result.values.size == size
-
-  spans = spans_from(start, open)
-  weights = List.filled(size, 1.0)
-  solve(Problem { spans, weights, bounds, carries_on: start is not none })
+  reading_error = float_error.add_from_readings(edit firm.path.errors, spans, moved.reading_errors)
+  latest = LatestDifference { level: moved.last_level, at_level: firm.latest, reading_error }
+  FirmPath { path: take firm.path, latest }
 }
 
 // The step that a path carries on from is a span of its own, and nothing before it matters.
@@ -114,27 +114,27 @@ fn spans_from(start: Start?, take open: List<Span>) -> List<Span> {
 }
 
 // The bounded solver is much slower, so it's used only where the bounds make a difference.
-fn solve(problem: Problem) -> FloatPath {
+fn solve(problem: Problem) -> FirmPath<Estimate> {
   proved require problem.is_sound()
-  claim result.values.size == problem.weights.size
+  claim result.path.values.size == problem.weights.size
 
   if_inside(unbounded.best_path(problem), problem) else bounded.best_path(problem)
 }
 
 // Returns none if an open step is outside the bounds by more than float error, or has overflowed.
-fn if_inside(take path: FloatPath, problem: Problem) -> FloatPath? {
-  proved require fit_in(problem.spans, path.values.size)
+fn if_inside(take firm: FirmPath<Estimate>, problem: Problem) -> FirmPath<Estimate>? {
+  proved require fit_in(problem.spans, firm.path.values.size)
 
-  if problem.bounds == FloatBounds {} { return path }
+  if problem.bounds == FloatBounds {} { return firm }
   FloatBounds { floor, ceiling } = problem.bounds
   for at in problem.first_open()..problem.spans.size {
     for step in problem.spans[at].start..problem.spans[at].end {
-      (value, error) = (path.values[step], path.errors[step])
+      (value, error) = (firm.path.values[step], firm.path.errors[step])
       if not (error.is_finite() and floor - error <= value <= ceiling + error) { return none }
     }
   }
 
-  path
+  firm
 }
 
 spec fn all_fit(start: Start?, open: [Span], size: Int) -> Bool {

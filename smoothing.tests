@@ -1,6 +1,8 @@
 import random
-import ./model { Constraint }
-import ./paths { spans_of }
+import ./model { Constraint, ExactPath }
+import ./paths { FloatPath, spans_of }
+import ./provisional
+import ./timeline { History }
 
 // A drawn step's indicator is digit * 2^power. The step may also close a span, with that total.
 data Step { digit: Digit, power: Power, closes: i16? }
@@ -21,6 +23,36 @@ fn constraints_of(steps: [Step]) -> List<Constraint> {
   constraints
 }
 
+// These three have no frozen values and no bounds, and go on past the spans.
+fn whole_even(spans: [Span], size: Size) -> FloatPath {
+  firm = even_path(none, spans, end_of(spans), FloatBounds {})
+  provisional.keep_share(firm, History { frozen: [], guide: none }, size, FloatBounds {})
+}
+
+fn whole_additive(spans: [Span], indicator: [F64]) -> FloatPath {
+  firm = additive_path(none, spans, indicator[..end_of(spans)], FloatBounds {})
+  provisional.keep_difference(firm, History { frozen: [], guide: none }, indicator, FloatBounds {})
+}
+
+fn whole_proportional(spans: [Span], indicator: [F64]) -> FloatPath {
+  firm = proportional_path(none, spans, indicator[..end_of(spans)], FloatBounds {})
+  provisional.keep_ratio(firm, History { frozen: [], guide: none }, indicator, FloatBounds {})
+}
+
+fn end_of(spans: [Span]) -> Size { spans[spans.size - 1].end }
+
+// Returns the path that's found by each method, with the model's.
+pub fn by_each_method(constraints: [Constraint], indicator: [F64]) -> List<(FloatPath, ExactPath)> {
+  spans = spans_of(constraints)
+  ones = indicator.map(_ => 1.0)
+  zeros = indicator.map(_ => 0.0)
+  [
+    (whole_even(spans, indicator.size), model.exact_path(constraints, ones, zeros)),
+    (whole_additive(spans, indicator), model.exact_path(constraints, ones, indicator)),
+    (whole_proportional(spans, indicator), model.exact_path(constraints, indicator, zeros)),
+  ]
+}
+
 // The tolerance is relative to the largest of the expected values.
 fn tolerance_for(expected: [F64]) -> F64 {
   1e-12 * (1.0 + (expected.map(value => value.abs()).max() else 0.0))
@@ -36,7 +68,7 @@ test "the even path is the model's" (steps: Steps) {
   constraints = constraints_of(steps)
   if constraints.is_empty() { return }
   expected = model.best_path(constraints, steps.map(_ => 1.0), steps.map(_ => 0.0))
-  expect_close(even_path(none, spans_of(constraints), steps.size), expected)
+  expect_close(whole_even(spans_of(constraints), steps.size), expected)
 }
 
 test "the additive path is the model's, whatever the indicator's level" (steps: Steps) {
@@ -45,7 +77,7 @@ test "the additive path is the model's, whatever the indicator's level" (steps: 
   level = each(0.0, -1e15)
   indicator = steps.map(step => level + F64(step.digit * (step.power - 50)))
   expected = model.best_path(constraints, steps.map(_ => 1.0), indicator)
-  expect_close(additive_path(none, spans_of(constraints), indicator), expected)
+  expect_close(whole_additive(spans_of(constraints), indicator), expected)
 }
 
 fn expect_proportional(steps: [Step]) {
@@ -53,7 +85,7 @@ fn expect_proportional(steps: [Step]) {
   if constraints.is_empty() { return }
   indicator = steps.map(step => F64(step.digit).ldexp(step.power))
   expected = model.best_path(constraints, indicator, steps.map(_ => 0.0))
-  found = proportional_path(none, spans_of(constraints), indicator).values
+  found = whole_proportional(spans_of(constraints), indicator).values
 
   // A value is the sum of a pull from each total. Where huge pulls cancel out, floats still leave
   // an error in proportion to them. Elsewhere the usual tolerance applies.
@@ -109,17 +141,10 @@ test "each path is the model's, over uneven weeks, months, quarters and years of
     start = end
   }
 
-  spans = spans_of(constraints)
   size = start + rng.below(shortest)
   indicator = List.filled_by(size, _ => F64(rng.between(1, 1000)))
-  ones = List.filled(size, 1.0)
-  zeros = List.filled(size, 0.0)
-  for (found, weights, offsets) in [
-    (even_path(none, spans, size), ones, zeros),
-    (additive_path(none, spans, indicator), ones, indicator),
-    (proportional_path(none, spans, indicator), indicator, zeros),
-  ] {
-    expect_close(found, model.exact_path(constraints, weights, offsets).floats())
+  for (found, exact) in by_each_method(constraints, indicator) {
+    expect_close(found, exact.floats())
   }
 }
 
@@ -128,7 +153,7 @@ test "the proportional path is the same at either end of a float's range" {
   indicator = [7.0, 5.0, 6.0, 7.0, 3.0, 4.0]
   power = each(-1074, 1021)
   scaled = indicator.map(value => value.ldexp(power))
-  expect proportional_path(none, spans, scaled) == proportional_path(none, spans, indicator)
+  expect whole_proportional(spans, scaled) == whole_proportional(spans, indicator)
 }
 
 // These spans are too long for the model. But for two of equal length the answer is known: a
@@ -145,8 +170,5 @@ test "long spans lose no accuracy" {
     Span { start: length, end: 2 * length, total: rise * n },
   ]
 
-  expect_close(
-    even_path(none, spans, 2 * length),
-    first + first.reversed().map(value => rise - value),
-  )
+  expect_close(whole_even(spans, 2 * length), first + first.reversed().map(value => rise - value))
 }

@@ -8,15 +8,17 @@
 // conditioned whatever the weights are.
 
 import math
+import ./estimates { Estimate }
 import ./float_error
-import ./paths { FloatPath }
+import ./paths { FirmPath, FloatPath }
 import ./problem { Problem }
 import ./running_sum { RunningSum }
 import ./tridiagonal { Row }
 
-pub fn best_path(problem: Problem) -> FloatPath {
+// Returns the path with its last step's ratio.
+pub fn best_path(problem: Problem) -> FirmPath<Estimate> {
   proved require problem.is_sound()
-  claim result.values.size == problem.weights.size
+  claim result.path.values.size == problem.weights.size
 
   Problem { spans, weights, .. } = problem
   span_weights = spans.map(span => math.exact_sum(weights[span.start..span.end]))
@@ -41,12 +43,13 @@ pub fn best_path(problem: Problem) -> FloatPath {
     }
   }
 
-  for step in (spans.last()?.end else 0)..weights.size { values[step] = weights[step] * last_ratio }
   if problem.offsets is some(offsets) {
     for step, offset in offsets { values[step] += offset }
   }
 
-  FloatPath { values, errors: float_error.estimate(problem, span_weights) }
+  (errors, last_error) = float_error.estimate(problem, span_weights)
+  latest = Estimate { value: last_ratio, error: last_error }
+  FirmPath { path: FloatPath { values, errors }, latest }
 }
 
 // Returns an equation for each boundary between two spans, whose unknown is the height of its hat.
