@@ -18,13 +18,13 @@ import ./tridiagonal { Row }
 const max_rounds = 200
 
 // Returns the path with its last step's ratio.
-pub fn best_path(problem: Problem) -> FirmPath<Estimate> {
+pub fn best_path(problem: Problem, weight_at: fn(Size) -> F64) -> FirmPath<Estimate> {
   proved require problem.is_sound()
-  claim result.path.values.size == problem.weights.size
+  claim result.path.values.size == problem.size
 
   // A weight that has underflowed is kept positive, since a bound has to be divided by it.
-  steps = List.filled_by(problem.weights.size, step => {
-    Step { weight: max(problem.weights[step], 5e-324), offset: problem.offset(step) }
+  steps = List.filled_by(problem.size, step => {
+    Step { weight: max(weight_at(step), 5e-324), offset: problem.offset(step) }
   })
 
   search = Search { problem, steps }
@@ -41,14 +41,12 @@ pub fn best_path(problem: Problem) -> FirmPath<Estimate> {
     latest = fit.last_ratio
   }
 
-  FirmPath { path, latest }
+  FirmPath { path, end: problem.end(), latest }
 }
 
 data Search { problem: Problem, steps: [Step] }
 
-spec fn Search.is_sound(self) -> Bool {
-  @problem.is_sound() and @steps.size == @problem.weights.size
-}
+spec fn Search.is_sound(self) -> Bool { @problem.is_sound() and @steps.size == @problem.size }
 
 // A knot's ratio is measured as the span before it measures its own.
 fn Search.fit(self, at: Size, left: Estimate, right: Estimate) -> Fit {

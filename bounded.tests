@@ -51,20 +51,15 @@ fn Case.bounds(self) -> FloatBounds {
 // The steps after the spans keep the last ratio, so that it's compared with the model's too.
 fn Case.path(self) -> FloatPath {
   spans = spans_of(@constraints)
-  FirmPath { path, latest } = best_path(Problem {
-    spans,
-    weights: @weights[..@band.end],
-    offsets: @offsets[..@band.end],
-    bounds: @bounds(),
-    carries_on: @band.start > 0,
-  })
-
-  steps = List.filled_by(@weights.size, at => Step { weight: @weights[at], offset: @offsets[at] })
-  later = steps[@band.end..].map(step => step.at(latest))
-  FloatPath {
-    values: path.values + later.map(estimate => estimate.value),
-    errors: path.errors + later.map(estimate => estimate.error),
+  size = @weights.size
+  carries_on = @band.start > 0
+  problem = Problem { size, spans, offsets: @offsets, bounds: @bounds(), carries_on }
+  var firm = best_path(problem, at => @weights[at])
+  for at in firm.end..size {
+    firm.path.set(at, Step { weight: @weights[at], offset: @offsets[at] }.at(firm.latest))
   }
+
+  take firm.path
 }
 
 // The error's estimate has to cover the real one, and be as small as README.md says.

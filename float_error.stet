@@ -11,14 +11,21 @@ import ./problem { Problem }
 
 // Returns an error for each step of the unbounded path, and one for its last ratio. `span_weights`
 // has the sum of the weights in each span.
-pub fn estimate(problem: Problem, span_weights: [F64]) -> (List<F64>, F64) {
+pub fn estimate(
+  problem: Problem,
+  span_weights: [F64],
+  take weights: List<F64>,
+) -> (List<F64>, F64) {
+  proved require weights.size == problem.size
   proved require problem.is_sound() and span_weights.size == problem.spans.size
-  claim result.0.size == problem.weights.size
+  claim result.0.size == problem.size
 
-  Problem { spans, weights, .. } = problem
+  spans = problem.spans
   sizes = List.filled_by(spans.size, at => gross_size(problem, at))
   pulls = pulls_on(spans, List.filled_by(spans.size, at => sizes[at] / span_weights[at]))
-  var errors = List.filled(weights.size, 0.0), ratio_error = 0.0
+
+  // Each weight is replaced by its error, to save a list. Both are 0 outside the spans.
+  var errors = weights, ratio_error = 0.0
   for at, span in spans {
     whole = span_weights[at]
     level_error = noise * sizes[at] / whole
@@ -26,13 +33,14 @@ pub fn estimate(problem: Problem, span_weights: [F64]) -> (List<F64>, F64) {
 
     // The total fixes the span's level, so a step that has all of its weight has no shape to miss.
     for step in span.start..span.end {
-      ratio_error = level_error + shape_error * (1.0 - weights[step] / whole)
-      errors[step] = weights[step] * ratio_error
+      weight = errors[step]
+      ratio_error = level_error + shape_error * (1.0 - weight / whole)
+      errors[step] = weight * ratio_error
     }
   }
 
   if problem.offsets is some(offsets) {
-    for step, offset in offsets { errors[step] += noise * offset.abs() }
+    for step in problem.start()..problem.end() { errors[step] += noise * offsets[step].abs() }
   }
 
   (errors, ratio_error)

@@ -69,8 +69,8 @@ fn last_error(lengths: [Size]) -> F64 {
     start += length
   }
 
-  weights = List.filled(start, 1.0)
-  estimate(Problem { spans, weights }, spans.map(span => F64(span.end - span.start))).0[start - 1]
+  span_weights = spans.map(span => F64(span.end - span.start))
+  estimate(Problem { size: start, spans }, span_weights, List.filled(start, 1.0)).0[start - 1]
 }
 
 test "a huge total adds nothing to the estimate far away, or beyond a single step" {

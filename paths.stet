@@ -4,7 +4,7 @@ import ./estimates { Estimate }
 import ./scaling { Ratio }
 
 // The steps in start..end, whose values have to add up to total. A list of spans has no gaps. The
-// path is 0 before the first, whatever the indicator is there.
+// path is 0 before the first one, whatever the indicator is there.
 pub data Span { start: Size, end: Size, total: F64 } where start < end
 
 // The last frozen step, and the value that a path carries on from there.
@@ -27,9 +27,9 @@ pub fn FloatPath.set(edit self, step: Size, estimate: Estimate) {
   @errors[step] = estimate.error
 }
 
-// A path as far as the last step that isn't provisional. `latest` says how it stands to the
-// indicator there.
-pub data FirmPath<Latest> { path: FloatPath, latest: Latest }
+// A path that's been found up to `end`, where the provisional steps begin. `latest` says how it
+// stands to the indicator just before that.
+pub data FirmPath<Latest> { path: FloatPath, end: Size, latest: Latest }
 
 pub spec fn fit_in(spans: [Span], size: Int) -> Bool {
   every span in spans { span.end <= size }

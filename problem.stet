@@ -2,14 +2,15 @@
 //
 // Each value is an offset, plus a weight times a ratio. The values have to meet the spans' totals,
 // and the ratios should change as little as they can from step to step, in the least-squares sense.
+// The weights are passed beside it as a function, since each solver makes its own list of them.
 
 import ./bounds { FloatBounds }
 import ./paths { Span, fit_in }
 
 pub data Problem {
+  // The number of steps, including those outside the spans.
+  size: Size,
   spans: [Span],
-  // One for each step.
-  weights: [F64],
   // One for each step, or none if they're all 0.
   offsets: [F64]? = none,
   // A span's rise is a jump in the ratio at its start that doesn't count as a change. There's one
@@ -22,13 +23,13 @@ pub data Problem {
 }
 
 pub spec fn Problem.is_sound(self) -> Bool {
-  fit_in(@spans, @weights.size)
-    and (if @offsets is some(offsets) { offsets.size == @weights.size })
+  fit_in(@spans, @size)
+    and (if @offsets is some(offsets) { offsets.size == @size })
     and (if @rises is some(rises) { rises.size == @spans.size })
 }
 
 pub fn Problem.offset(self, step: Size) -> F64 {
-  proved require @is_sound() and step < @weights.size
+  proved require @is_sound() and step < @size
 
   if @offsets is some(offsets) { offsets[step] } else { 0.0 }
 }
@@ -43,3 +44,8 @@ pub fn Problem.rise(self, at: Size) -> F64 {
 pub fn Problem.first_open(self) -> Size {
   if @carries_on { 1 } else { 0 }
 }
+
+// The spans cover the steps in start()..end().
+pub fn Problem.start(self) -> Size { @spans.first()?.start else 0 }
+
+pub fn Problem.end(self) -> Size { @spans.last()?.end else 0 }

@@ -16,19 +16,17 @@ import ./timeline { History, PlacedPeriod }
 pub fn keep_share(
   take firm: FirmPath<Estimate>,
   history: History,
-  size: Size,
   bounds: FloatBounds,
 ) -> FloatPath {
-  proved require firm.path.values.size <= size
-  claim result.values.size == size
+  claim result.values.size == firm.path.values.size
 
-  kept = if partly_frozen_last(history, firm.path, size) is some(period) {
+  kept = if partly_frozen_last(history, firm.end, firm.path.values.size) is some(period) {
     Estimate.with_noise(overall.share(period))
   } else {
     firm.latest
   }
 
-  extend(take firm.path, size, bounds, _ => kept)
+  fill(take firm.path, firm.end, bounds, _ => kept)
 }
 
 pub fn keep_ratio(
@@ -37,19 +35,19 @@ pub fn keep_ratio(
   indicator: [F64],
   bounds: FloatBounds,
 ) -> FloatPath {
-  proved require firm.path.values.size <= indicator.size
+  proved require firm.path.values.size == indicator.size
   claim result.values.size == indicator.size
 
-  FirmPath { path, latest } = take firm
-  if partly_frozen_last(history, path, indicator.size) is some(period) {
+  FirmPath { path, end, latest } = take firm
+  if partly_frozen_last(history, end, indicator.size) is some(period) {
     ratio = overall.ratio(period, indicator)
-    return extend(path, indicator.size, bounds, step => {
+    return fill(path, end, bounds, step => {
       value = ratio.times(indicator[step])
       Estimate { value, error: overall.rounding_error * value.abs() }
     })
   }
 
-  extend(path, indicator.size, bounds, step => Estimate {
+  fill(path, end, bounds, step => Estimate {
     value: Ratio { value: latest.ratio.value, scale: latest.scale }.times(indicator[step]),
     error: Ratio { value: latest.ratio.error, scale: latest.scale }.times(indicator[step]),
   })
@@ -61,17 +59,17 @@ pub fn keep_difference(
   indicator: [F64],
   bounds: FloatBounds,
 ) -> FloatPath {
-  proved require firm.path.values.size <= indicator.size
+  proved require firm.path.values.size == indicator.size
   claim result.values.size == indicator.size
 
-  FirmPath { path, latest } = take firm
-  if partly_frozen_last(history, path, indicator.size) is some(period) {
+  FirmPath { path, end, latest } = take firm
+  if partly_frozen_last(history, end, indicator.size) is some(period) {
     // The difference may be huge and cancel a reading. So the smallest value is worked out in full,
     // and the others are measured from it.
     difference = overall.additive_value(period, indicator, 0.0).value
     level = indicator[period.end..].min_by(reading => (reading + difference).abs()) else never
     base = overall.additive_value(period, indicator, level)
-    return extend(path, indicator.size, bounds, step => {
+    return fill(path, end, bounds, step => {
       movement = decimals.difference(indicator[step], level)
       from_floats = noise * (base.value.abs() + movement.value.abs())
       from_readings = base.error + movement.error
@@ -79,7 +77,7 @@ pub fn keep_difference(
     })
   }
 
-  extend(path, indicator.size, bounds, step => {
+  fill(path, end, bounds, step => {
     movement = decimals.difference(indicator[step], latest.level)
     from_floats = latest.at_level.error + noise * movement.value.abs()
     from_readings = latest.reading_error + movement.error
@@ -90,37 +88,27 @@ pub fn keep_difference(
 // Returns the last period, if it's frozen in part but not whole, and provisional steps follow it.
 // Its open steps have to make up for whatever the frozen ones missed, so the latest ratio
 // overshoots, and publishing that would start a swing.
-fn partly_frozen_last(history: History, firm: FloatPath, size: Size) -> PlacedPeriod? {
+fn partly_frozen_last(history: History, firm_end: Size, size: Size) -> PlacedPeriod? {
   guide = try history.guide
-  is_last = guide.end == firm.values.size
+  is_last = guide.end == firm_end
   if is_last and history.frozen.size < guide.end < size { guide } else { none }
 }
 
-// Adds steps until there are `size`. A value that would pass a bound is cut to it.
-fn extend(
+// Sets each step from `first` on. A value that would pass a bound is cut to it.
+fn fill(
   take path: FloatPath,
-  size: Size,
+  first: Size,
   bounds: FloatBounds,
   estimate_at: fn(Size) -> Estimate,
 ) -> FloatPath {
-  proved require path.values.size <= size
-  claim result.values.size == size
+  claim result.values.size == path.values.size
 
-  var values = take path.values, errors = take path.errors
-  first = values.size
-  values.grow_to(size, 0.0)
-  errors.grow_to(size, 0.0)
-  for step in first..size {
-    Estimate { value, error } = estimate_at(step)
-    if value < bounds.floor {
-      values[step] = bounds.floor
-    } else if value > bounds.ceiling {
-      values[step] = bounds.ceiling
-    } else {
-      values[step] = value
-      errors[step] = error
-    }
-  }
+  for step in first..path.values.size { path.set(step, cut(estimate_at(step), bounds)) }
+  path
+}
 
-  FloatPath { values, errors }
+fn cut(estimate: Estimate, bounds: FloatBounds) -> Estimate {
+  if estimate.value < bounds.floor { return Estimate { value: bounds.floor, error: 0.0 } }
+  if estimate.value > bounds.ceiling { return Estimate { value: bounds.ceiling, error: 0.0 } }
+  estimate
 }

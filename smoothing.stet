@@ -18,84 +18,88 @@ import ./unbounded
 pub fn even_path(
   start: Start?,
   take open: List<Span>,
-  steps: Size,
+  size: Size,
   bounds: FloatBounds,
 ) -> FirmPath<Estimate> {
-  proved require all_fit(start, open, steps)
-  claim result.path.values.size == steps
+  proved require all_fit(start, open, size)
+  claim result.path.values.size == size
 
   spans = spans_from(start, open)
-  weights = List.filled(steps, 1.0)
-  solve(Problem { spans, weights, bounds, carries_on: start is not none })
+  solve(Problem { size, spans, bounds, carries_on: start is not none }, _ => 1.0)
 }
 
 // `ratio` is the value for a reading that the scale measures as 1.
 pub data LatestRatio { ratio: Estimate, scale: Scale }
 
-// Returns the path whose ratio to the firm steps' readings changes least.
+// Returns the path whose ratio to the indicator changes least.
 pub fn proportional_path(
   start: Start?,
   take open: List<Span>,
-  readings: [F64],
+  indicator: [F64],
   bounds: FloatBounds,
 ) -> FirmPath<LatestRatio> {
-  proved require all_fit(start, open, readings.size)
-  proved require every reading in readings { reading > 0.0 }
-  claim result.path.values.size == readings.size
+  proved require all_fit(start, open, indicator.size)
+  proved require every reading in indicator { reading > 0.0 }
+  claim result.path.values.size == indicator.size
 
   var spans = spans_from(start, open)
+  first = spans.first()?.start else 0
+  end = spans.last()?.end else 0
+  start_ratio = start?.ratio
 
   // The scale doesn't affect the answer. It suits the spans, or a ratio that's all there is.
-  scale = if spans.size == 1 and start?.ratio is some(ratio) {
+  scale = if spans.size == 1 and start_ratio is some(ratio) {
     ratio.scale
   } else {
-    Scale.suiting(readings[(spans.first()?.start else 0)..])
+    Scale.suiting(indicator[first..max(first, end)])
   }
 
-  var weights = readings.map(reading => scale.measure(reading))
-  if start is some(from) and from.ratio is some(ratio) {
-    // Only the step's ratio reaches its neighbors, so it's given a weight that can't be too tiny.
-    weights[from.step] = 1.0
-    spans[0].total = ratio.on_scale(scale)
+  // Only the start's ratio reaches its neighbors. So where that's given, the step is solved as if
+  // its weight were 1, which can't be too tiny, and its own value is put back afterward.
+  if start_ratio is some(ratio) { spans[0].total = ratio.on_scale(scale) }
+  problem = Problem { size: indicator.size, spans, bounds, carries_on: start is not none }
+  var firm = solve(problem, step => {
+    if step == first and start_ratio is not none { 1.0 } else { scale.measure(indicator[step]) }
+  })
+
+  if start is some(from) and start_ratio is not none { firm.path.values[from.step] = from.value }
+  FirmPath {
+    path: take firm.path,
+    end: firm.end,
+    latest: LatestRatio { ratio: firm.latest, scale },
   }
-
-  var firm = solve(Problem { spans, weights, bounds, carries_on: start is not none })
-
-  // With that weight, the solver returns the step's ratio in place of its value.
-  if start is some(from) and from.ratio is not none { firm.path.values[from.step] = from.value }
-  FirmPath { path: take firm.path, latest: LatestRatio { ratio: firm.latest, scale } }
 }
 
 // `at_level` is the value for a reading of `level`. A plain difference could be too large to hold
 // its fraction. The errors in the firm steps' readings may have moved it by `reading_error` more.
 pub data LatestDifference { level: F64, at_level: Estimate, reading_error: F64 }
 
-// Returns the path whose difference from the firm steps' readings changes least.
+// Returns the path whose difference from the indicator changes least.
 pub fn additive_path(
   start: Start?,
   take open: List<Span>,
-  readings: [F64],
+  indicator: [F64],
   bounds: FloatBounds,
 ) -> FirmPath<LatestDifference> {
-  proved require all_fit(start, open, readings.size)
-  claim result.path.values.size == readings.size
+  proved require all_fit(start, open, indicator.size)
+  claim result.path.values.size == indicator.size
 
   spans = spans_from(start, open)
-  var moved = movements.measure(spans, readings)
-  weights = List.filled(readings.size, 1.0)
-  var firm = solve(Problem {
+  var moved = movements.measure(spans, indicator)
+  problem = Problem {
+    size: indicator.size,
     spans,
-    weights,
     offsets: moved.offsets,
     rises: moved.rises,
     bounds,
     carries_on: start is not none,
-  })
+  }
 
+  var firm = solve(problem, _ => 1.0)
   if start is some(from) { moved.reading_errors[from.step] += from.error }
   reading_error = float_error.add_from_readings(edit firm.path.errors, spans, moved.reading_errors)
   latest = LatestDifference { level: moved.last_level, at_level: firm.latest, reading_error }
-  FirmPath { path: take firm.path, latest }
+  FirmPath { path: take firm.path, end: firm.end, latest }
 }
 
 // The step that a path carries on from is a span of its own, and nothing before it matters.
@@ -114,11 +118,12 @@ fn spans_from(start: Start?, take open: List<Span>) -> List<Span> {
 }
 
 // The bounded solver is much slower, so it's used only where the bounds make a difference.
-fn solve(problem: Problem) -> FirmPath<Estimate> {
+fn solve(problem: Problem, weight_at: fn(Size) -> F64) -> FirmPath<Estimate> {
   proved require problem.is_sound()
-  claim result.path.values.size == problem.weights.size
+  claim result.path.values.size == problem.size
 
-  if_inside(unbounded.best_path(problem), problem) else bounded.best_path(problem)
+  inside = if_inside(unbounded.best_path(problem, weight_at), problem)
+  inside else bounded.best_path(problem, weight_at)
 }
 
 // Returns none if an open step is outside the bounds by more than float error, or has overflowed.

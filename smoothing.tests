@@ -25,21 +25,19 @@ fn constraints_of(steps: [Step]) -> List<Constraint> {
 
 // These three have no frozen values and no bounds, and go on past the spans.
 fn whole_even(spans: [Span], size: Size) -> FloatPath {
-  firm = even_path(none, spans, end_of(spans), FloatBounds {})
-  provisional.keep_share(firm, History { frozen: [], guide: none }, size, FloatBounds {})
+  firm = even_path(none, spans, size, FloatBounds {})
+  provisional.keep_share(firm, History { frozen: [], guide: none }, FloatBounds {})
 }
 
 fn whole_additive(spans: [Span], indicator: [F64]) -> FloatPath {
-  firm = additive_path(none, spans, indicator[..end_of(spans)], FloatBounds {})
+  firm = additive_path(none, spans, indicator, FloatBounds {})
   provisional.keep_difference(firm, History { frozen: [], guide: none }, indicator, FloatBounds {})
 }
 
 fn whole_proportional(spans: [Span], indicator: [F64]) -> FloatPath {
-  firm = proportional_path(none, spans, indicator[..end_of(spans)], FloatBounds {})
+  firm = proportional_path(none, spans, indicator, FloatBounds {})
   provisional.keep_ratio(firm, History { frozen: [], guide: none }, indicator, FloatBounds {})
 }
-
-fn end_of(spans: [Span]) -> Size { spans[spans.size - 1].end }
 
 // Returns the path that's found by each method, with the model's.
 pub fn by_each_method(constraints: [Constraint], indicator: [F64]) -> List<(FloatPath, ExactPath)> {

@@ -16,49 +16,60 @@ import ./running_sum { RunningSum }
 import ./tridiagonal { Row }
 
 // Returns the path with its last step's ratio.
-pub fn best_path(problem: Problem) -> FirmPath<Estimate> {
+pub fn best_path(problem: Problem, weight_at: fn(Size) -> F64) -> FirmPath<Estimate> {
   proved require problem.is_sound()
-  claim result.path.values.size == problem.weights.size
+  claim result.path.values.size == problem.size
 
-  Problem { spans, weights, .. } = problem
-  span_weights = spans.map(span => math.exact_sum(weights[span.start..span.end]))
+  var weights = List.filled(problem.size, 0.0)
+  for step in problem.start()..problem.end() { weights[step] = weight_at(step) }
+  span_weights = problem.spans.map(span => math.exact_sum(weights[span.start..span.end]))
+  (values, last_ratio) = best_values(problem, weights, span_weights)
+  (errors, last_error) = float_error.estimate(problem, span_weights, weights)
+  latest = Estimate { value: last_ratio, error: last_error }
+  FirmPath { path: FloatPath { values, errors }, end: problem.end(), latest }
+}
+
+// Returns the path's values, and its last ratio. `span_weights` has the sum of the weights in each
+// span.
+fn best_values(problem: Problem, weights: [F64], span_weights: [F64]) -> (List<F64>, F64) {
+  proved require problem.is_sound() and weights.size == problem.size
+  proved require span_weights.size == problem.spans.size
+  claim result.0.size == problem.size
 
   // This is what the offsets leave of each total.
-  rests = spans.map(span => {
+  rests = problem.spans.map(span => {
     offsets = problem.offsets else return span.total
     span.total - math.exact_sum(offsets[span.start..span.end])
   })
 
-  heights = tridiagonal.solve(hat_equations(problem, span_weights, rests))
+  heights = tridiagonal.solve(hat_equations(problem, weights, span_weights, rests))
   var values = List.filled(weights.size, 0.0), last_ratio = 0.0
-  for at, span in spans {
+  for at, span in problem.spans {
     falling = if at > 0 { heights[at - 1] } else { 0.0 }
     rising = if at < heights.size { heights[at] } else { 0.0 }
     own_weights = weights[span.start..span.end]
-    changes = splits(own_weights, span_weights[at])
-      .map(split => rising * split.before + falling * split.after)
-    for step, ratio in ratios(own_weights, span_weights[at], changes, rests[at]) {
+    for step, ratio in ratios(own_weights, span_weights[at], falling, rising, rests[at]) {
       values[span.start + step] = own_weights[step] * ratio
       last_ratio = ratio
     }
   }
 
   if problem.offsets is some(offsets) {
-    for step, offset in offsets { values[step] += offset }
+    for step in problem.start()..problem.end() { values[step] += offsets[step] }
   }
 
-  (errors, last_error) = float_error.estimate(problem, span_weights)
-  latest = Estimate { value: last_ratio, error: last_error }
-  FirmPath { path: FloatPath { values, errors }, latest }
+  (values, last_ratio)
 }
 
 // Returns an equation for each boundary between two spans, whose unknown is the height of its hat.
-fn hat_equations(problem: Problem, span_weights: [F64], rests: [F64]) -> List<Row> {
-  proved require problem.is_sound() and span_weights.size == rests.size == problem.spans.size
+fn hat_equations(problem: Problem, weights: [F64], span_weights: [F64], rests: [F64]) -> List<Row> {
+  proved require problem.is_sound() and weights.size == problem.size
+  proved require span_weights.size == rests.size == problem.spans.size
   claim result.size == max(problem.spans.size - 1, 0)
 
-  Problem { spans, weights, .. } = problem
+  spans = problem.spans
   var rows = List<Row>()
+  rows.reserve(spans.size)
   for at, span in spans {
     own_weights = weights[span.start..span.end]
     mean_ratio = rests[at] / span_weights[at]
@@ -84,6 +95,8 @@ fn hat_equations(problem: Problem, span_weights: [F64], rests: [F64]) -> List<Ro
 // rising hat and the falling one.
 data Split { before: F64, after: F64 }
 
+fn Split.change(self, falling: F64, rising: F64) -> F64 { rising * @before + falling * @after }
+
 // Returns a Split for each pair of neighboring steps in a span. Each side is added up separately,
 // since `1 - before` would lose a tiny share.
 fn splits(weights: [F64], span_weight: F64) -> List<Split> {
@@ -104,24 +117,26 @@ fn splits(weights: [F64], span_weight: F64) -> List<Split> {
   shares
 }
 
-// Returns the ratios in one span, given how each differs from the one before it.
-fn ratios(weights: [F64], span_weight: F64, changes: [F64], total: F64) -> List<F64> {
-  require changes.size + 1 == weights.size
+// Returns the ratios in one span, given the heights of the hats that fall and rise across it.
+fn ratios(weights: [F64], span_weight: F64, falling: F64, rising: F64, total: F64) -> List<F64> {
+  require not weights.is_empty()
 
   // This works outward from the heaviest step, where an error in the ratio would cost the most.
   heaviest = weights.find_max_by(weight => weight) else never
-  var offsets = List.filled(weights.size, 0.0)
+  shares = splits(weights, span_weight)
+  var found = List.filled(weights.size, 0.0)
   var later = RunningSum(), earlier = RunningSum()
-  for at in heaviest..changes.size {
-    later.add(changes[at])
-    offsets[at + 1] = later.value()
+  for at in heaviest..shares.size {
+    later.add(shares[at].change(falling, rising))
+    found[at + 1] = later.value()
   }
 
   for at in reverse 0..heaviest {
-    earlier.add(changes[at])
-    offsets[at] = -earlier.value()
+    earlier.add(shares[at].change(falling, rising))
+    found[at] = -earlier.value()
   }
 
-  base = (total - math.exact_dot(weights, offsets)) / span_weight
-  offsets.map(offset => base + offset)
+  base = (total - math.exact_dot(weights, found)) / span_weight
+  for edit ratio in found { ratio += base }
+  found
 }

@@ -50,7 +50,9 @@ fn open_spans(periods: [Period], frozen: [Int]) -> List<Span> {
   proved require none_empty(periods) and steps_in(periods) <= Size.max_items()
   claim paths.fit_in(result, steps_in(periods))
 
+  // This leaves room for the step that the path carries on from.
   var spans = List<Span>()
+  spans.reserve(periods.size + 1)
   for period in placed(periods) {
     invariant _rest.periods == periods
 

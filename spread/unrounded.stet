@@ -39,22 +39,21 @@ fn find_path(
 
   history = history_of(periods, frozen)
   open = open_spans(periods, frozen)
-  firm_steps = max(frozen.size, periods.sum(period => period.length))
   float_bounds = bounds.in_floats()
   readings = indicator else {
     start = starting.even(history)
-    firm = smoothing.even_path(start, open, firm_steps, float_bounds)
-    return (provisional.keep_share(firm, history, size, float_bounds), :no_indicator)
+    firm = smoothing.even_path(start, open, size, float_bounds)
+    return (provisional.keep_share(firm, history, float_bounds), :no_indicator)
   }
 
   method = method_for(readings, adjustment)
   if method is :proportional {
     start = starting.proportional(history, open, readings)
-    firm = smoothing.proportional_path(start, open, readings[..firm_steps], float_bounds)
+    firm = smoothing.proportional_path(start, open, readings, float_bounds)
     (provisional.keep_ratio(firm, history, readings, float_bounds), method)
   } else {
     start = starting.additive(history, readings)
-    firm = smoothing.additive_path(start, open, readings[..firm_steps], float_bounds)
+    firm = smoothing.additive_path(start, open, readings, float_bounds)
     (provisional.keep_difference(firm, history, readings, float_bounds), method)
   }
 }
