@@ -104,6 +104,7 @@ pub fn additive_path(
 
 // The step that a path carries on from is a span of its own, and nothing before it matters.
 fn spans_from(start: Start?, take open: List<Span>) -> List<Span> {
+  proved require if start is some(from) { from.step < Size.max_items() }
   claim if start is some(from) {
     result.first() is some(span)
       and span.start == from.step == span.end - 1
@@ -143,5 +144,5 @@ fn if_inside(take firm: FirmPath<Estimate>, problem: Problem) -> FirmPath<Estima
 }
 
 spec fn all_fit(start: Start?, open: [Span], size: Int) -> Bool {
-  fit_in(open, size) and if start is some(from) { from.step < size }
+  fit_in(open, size) and if start is some(from) { from.step < size <= Size.max_items() }
 }

@@ -134,24 +134,6 @@ pub spec fn is_called_for(method: Method, indicator: [F64]?, adjustment: Adjustm
   }
 }
 
-// Whether the path starts at the last frozen step, if there is one, and less than 1 from its value.
-spec fn starts_near(start: Start?, frozen: [Int]) -> Bool {
-  from = start else return frozen.is_empty()
-  from.step + 1 == frozen.size and is_near_last(from.value, frozen)
-}
-
-// Whether any ratio that the path starts from gives the last frozen step a value that's as near.
-spec fn has_near_ratio(start: Start?, readings: [F64], frozen: [Int]) -> Bool {
-  if start is some(from) and from.ratio is some(ratio) {
-    0 < frozen.size <= readings.size
-      and is_near_last(ratio.times(readings[frozen.size - 1]), frozen)
-  }
-}
-
-spec fn is_near_last(value: F64, frozen: [Int]) -> Bool {
-  frozen.last() is some(published) and (value - F64(published)).abs() < 1.0
-}
-
 // Whether the path, the frozen values and any one total add up to a safe size, without their signs.
 spec fn is_modest(path: FloatPath, periods: [Period], frozen: [Int]) -> Bool {
   room = rounding.safe_size

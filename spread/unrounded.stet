@@ -4,10 +4,10 @@
 part of denton
 
 import ../afresh
-import ../paths { FloatPath, Span, Start }
+import ../paths { FloatPath, Span }
 import ../provisional
 import ../smoothing
-import ../starting
+import ../starting { has_near_ratio, starts_near }
 
 // Returns the unrounded path, and how it was found.
 fn find_path(
