@@ -44,127 +44,41 @@ pub fn spread(
   ceiling: Int? = none,
   grain: Int = 1,
 ) -> Series fails Refusal {
+  // The terms in these claims are defined in spread/definitions.stet.
+  spec input = Input { periods, indicator, frozen, unfinished, floor, ceiling, grain }
+
+  // A series meets every total, keeps the frozen values and the bounds, and is labeled truly.
   claim if succeeds {
-    result.values.size == result.statuses.size == steps_in(periods) + unfinished
+    result.values.size == result.statuses.size == input.steps()
+      and meets_totals(result.values, periods)
+      and begins_with(result.values, frozen)
+      and are_between(result.values[frozen.size..], floor, ceiling)
+      and are_marked_truly(result.statuses, periods, frozen)
+      and is_called_for(result.method, indicator, adjustment)
   }
 
-  claim if succeeds { meets_totals(result.values, periods) }
-  claim if succeeds { begins_with(result.values, frozen) }
-  claim if succeeds {
-    every value in result.values[frozen.size..] { is_between(value, floor, ceiling) }
-  }
+  // Input with a fault is refused, and a refusal is always for the right reason.
+  claim if succeeds { input.has_no_fault() }
+  claim if fails refusal { is_deserved(refusal, input) }
 
-  claim if succeeds { is_called_for(result.method, indicator, adjustment) }
-  claim if succeeds { none_contradicted(frozen, periods) }
-  claim if succeeds {
-    every step, status in result.statuses {
-      (status is :frozen) == (step < frozen.size)
-        and (status is :provisional) == (step >= frozen.size and step >= steps_in(periods))
-    }
-  }
-
-  // Input that makes sense is refused only for a contradiction, for a total that's out of reach, or
-  // for a number that's too large.
-  spec makes_sense = is_well_formed(periods, indicator, frozen, unfinished)
-    and are_in_order(floor, ceiling)
-    and grain >= 1
-  claim if succeeds { makes_sense }
-  claim if makes_sense {
-    if not none_contradicted(frozen, periods) {
-      fails :contradicted(_, _, _)
-    } else if all_in_reach(frozen, periods, floor, ceiling) {
-      succeeds or fails :out_of_range
-    } else {
-      fails :below_floor(_, _, _) or fails :above_ceiling(_, _, _)
-    }
-  }
-
-  // The grain only rounds the provisional values of a series that's found without it.
-  spec firm = max(frozen.size, steps_in(periods))
-  claim if succeeds {
+  // The grain only rounds the provisional values of a series that's found without it. A number is
+  // too large only if the input or the unrounded path has a huge one, or if a grain has to round
+  // one.
+  claim if succeeds or fails :out_of_range {
     bounds = Bounds { floor, ceiling }
-    path = find_path(periods, frozen, result.values.size, indicator, adjustment, bounds).0
-    round_path(path, periods, frozen, bounds) returns plain
-      and is_rounded_from(result.values, plain, firm, grain, bounds)
-  }
-
-  // A number is too large only if the input or the unrounded path has a huge one, or if a grain has
-  // to round one.
-  claim if fails :out_of_range { makes_sense }
-  claim if fails :out_of_range {
-    bounds = Bounds { floor, ceiling }
-    size = steps_in(periods) + unfinished
-    path = find_path(periods, frozen, size, indicator, adjustment, bounds).0
-    not is_modest(path, periods, frozen)
-      or (grain > 1
+    path = find_path(periods, frozen, input.steps(), indicator, adjustment, bounds).0
+    if succeeds {
+      round_path(path, periods, frozen, bounds) returns plain
+        and is_rounded_from(result.values, plain, input.firm_steps(), grain, bounds)
+    } else if is_modest(path, periods, frozen) {
+      grain > 1
         and round_path(path, periods, frozen, bounds) returns plain
-        and has_huge(plain[firm..]))
+        and has_huge(plain[input.firm_steps()..])
+    }
   }
-
-  claim if fails :contradicted(at, total, frozen_sum) {
-    0 <= at < periods.size
-      and total == periods[at].total
-      and period_sum(frozen, periods, at) == some(frozen_sum)
-      and frozen_sum != total
-      and none_contradicted(frozen, periods[..at])
-  }
-
-  claim if fails :below_floor(at, total, least) {
-    is_first_out_of_reach(frozen, periods, floor, ceiling, at)
-      and total == periods[at].total
-      and floor is some(bound)
-      and total < least == sum_at_bound(frozen, periods, at, bound)
-  }
-
-  claim if fails :above_ceiling(at, total, most) {
-    is_first_out_of_reach(frozen, periods, floor, ceiling, at)
-      and total == periods[at].total
-      and ceiling is some(bound)
-      and total > most == sum_at_bound(frozen, periods, at, bound)
-  }
-
-  // Malformed input is refused for a fault that it really has, at the first place that has it.
-  claim if fails :contradicted(_, _, _) { makes_sense }
-  claim if fails :below_floor(_, _, _) or fails :above_ceiling(_, _, _) { makes_sense }
-  claim if fails :empty_period(at) { is_first_empty(periods, at) }
-  claim if fails :negative_unfinished { unfinished < 0 }
-  claim if fails :too_many_steps {
-    periods.sum(period => max(period.length, 0)) + max(unfinished, 0) > Size.max_items()
-  }
-
-  claim if fails :no_level { periods.is_empty() and frozen.is_empty() and unfinished > 0 }
-  claim if fails :indicator_size(expected, found) {
-    expected == steps_in(periods) + unfinished
-      and indicator is some(readings)
-      and found == readings.size
-      and found != expected
-  }
-
-  claim if fails :indicator_not_finite(step) {
-    indicator is some(readings) and is_first_not_finite(readings, step)
-  }
-
-  claim if fails :too_many_frozen(steps, count) {
-    steps == steps_in(periods) + unfinished and count == frozen.size and count > steps
-  }
-
-  claim if fails :floor_above_ceiling(least, most) {
-    floor == some(least) and ceiling == some(most) and least > most
-  }
-
-  // A bad grain is reported just when nothing else is malformed.
-  claim if fails :grain_below_one(number) { number == grain }
-  claim (fails :grain_below_one(_))
-    == (grain < 1
-      and is_well_formed(periods, indicator, frozen, unfinished)
-      and are_in_order(floor, ceiling))
 
   finished = count_steps(periods)
-  if unfinished < 0 { fail :negative_unfinished }
-  size = add_steps(finished, unfinished)
-  if size > 0 and periods.is_empty() and frozen.is_empty() { fail :no_level }
-  if indicator is some(readings) { check_indicator(readings, size) }
-  if frozen.size > size { fail :too_many_frozen(size, frozen.size) }
+  size = check_layout(finished, unfinished, indicator, frozen)
   if floor is some(least) and ceiling is some(most) and least > most {
     fail :floor_above_ceiling(least, most)
   }

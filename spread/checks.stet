@@ -22,6 +22,17 @@ fn count_steps(periods: [Period]) -> Size fails Refusal {
   count
 }
 
+// Returns the number of steps in the whole series, if the other arguments fit the finished ones.
+fn check_layout(finished: Size, unfinished: Int, indicator: [F64]?, frozen: [Int]) -> Size
+    fails Refusal {
+  if unfinished < 0 { fail :negative_unfinished }
+  size = add_steps(finished, unfinished)
+  if size > 0 and finished == 0 and frozen.is_empty() { fail :no_level }
+  if indicator is some(readings) { check_indicator(readings, size) }
+  if frozen.size > size { fail :too_many_frozen(size, frozen.size) }
+  size
+}
+
 fn add_steps(count: Size, more: Int) -> Size fails Refusal {
   require more >= 0
 
@@ -39,13 +50,8 @@ fn check_indicator(readings: [F64], size: Size) fails Refusal {
 fn check_frozen(frozen: [Int], periods: [Period]) fails Refusal {
   proved require none_empty(periods) and steps_in(periods) <= Size.max_items()
   claim succeeds == none_contradicted(frozen, periods)
-  claim succeeds or fails :contradicted(_, _, _)
-  claim if fails :contradicted(at, total, frozen_sum) {
-    0 <= at < periods.size
-      and total == periods[at].total
-      and period_sum(frozen, periods, at) == some(frozen_sum)
-      and frozen_sum != total
-      and none_contradicted(frozen, periods[..at])
+  claim if fails refusal {
+    refusal is :contradicted(_, _, _) and blames_right_total(refusal, frozen, periods, none, none)
   }
 
   for period in placed(periods) {
@@ -61,19 +67,8 @@ fn check_reach(frozen: [Int], periods: [Period], bounds: Bounds) fails Refusal {
   proved require none_empty(periods) and steps_in(periods) <= Size.max_items()
   proved require none_contradicted(frozen, periods)
   claim succeeds == all_in_reach(frozen, periods, bounds.floor, bounds.ceiling)
-  claim succeeds or fails :below_floor(_, _, _) or fails :above_ceiling(_, _, _)
-  claim if fails :below_floor(at, total, least) {
-    is_first_out_of_reach(frozen, periods, bounds.floor, bounds.ceiling, at)
-      and total == periods[at].total
-      and bounds.floor is some(bound)
-      and total < least == sum_at_bound(frozen, periods, at, bound)
-  }
-
-  claim if fails :above_ceiling(at, total, most) {
-    is_first_out_of_reach(frozen, periods, bounds.floor, bounds.ceiling, at)
-      and total == periods[at].total
-      and bounds.ceiling is some(bound)
-      and total > most == sum_at_bound(frozen, periods, at, bound)
+  claim if fails refusal {
+    blames_right_total(refusal, frozen, periods, bounds.floor, bounds.ceiling)
   }
 
   if bounds == Bounds {} { return }

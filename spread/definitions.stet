@@ -1,22 +1,43 @@
 // The terms that the claims are written in. They're kept apart from the code that they judge, even
-// where they look like it, so that one slip can't change both.
+// where they look like it, so that one slip can't change both. Importers may use the public
+// ones in their own claims, so those take a floor and a ceiling as `spread` does.
 
 part of denton
+
+// These are about the input.
+
+// The arguments of `spread` that can be at fault.
+spec data Input {
+  periods: [Period],
+  indicator: [F64]?,
+  frozen: [Int],
+  unfinished: Int,
+  floor: Int?,
+  ceiling: Int?,
+  grain: Int,
+}
+
+spec fn Input.steps(self) -> Int { steps_in(@periods) + @unfinished }
+
+spec fn Input.firm_steps(self) -> Int { max(@frozen.size, steps_in(@periods)) }
+
+// Whether nothing is malformed.
+spec fn Input.makes_sense(self) -> Bool {
+  is_well_formed(@periods, @indicator, @frozen, @unfinished)
+    and are_in_order(@floor, @ceiling)
+    and @grain >= 1
+}
+
+spec fn Input.has_no_fault(self) -> Bool {
+  @makes_sense()
+    and none_contradicted(@frozen, @periods)
+    and all_in_reach(@frozen, @periods, @floor, @ceiling)
+}
 
 pub spec fn steps_in(periods: [Period]) -> Int { periods.sum(period => period.length) }
 
 pub spec fn none_empty(periods: [Period]) -> Bool {
   every period in periods { period.length >= 1 }
-}
-
-pub spec fn is_first_empty(periods: [Period], at: Int) -> Bool {
-  0 <= at < periods.size and periods[at].length < 1 and none_empty(periods[..at])
-}
-
-pub spec fn is_first_not_finite(readings: [F64], step: Int) -> Bool {
-  0 <= step < readings.size
-    and not readings[step].is_finite()
-    and every reading in readings[..step] { reading.is_finite() }
 }
 
 // Whether the arguments of `spread` describe one series, which has something to set its level.
@@ -38,6 +59,10 @@ pub spec fn is_well_formed(
     }
 }
 
+pub spec fn are_in_order(floor: Int?, ceiling: Int?) -> Bool {
+  if floor is some(least) and ceiling is some(most) { least <= most }
+}
+
 // What the values in the period at `at` add up to, or none if they stop short of its end.
 pub spec fn period_sum(values: [Int], periods: [Period], at: Int) -> Int? {
   require 0 <= at < periods.size
@@ -47,22 +72,10 @@ pub spec fn period_sum(values: [Int], periods: [Period], at: Int) -> Int? {
   if 0 <= start <= end <= values.size { values[start..end].sum() } else { none }
 }
 
-pub spec fn meets_totals(values: [Int], periods: [Period]) -> Bool {
-  every at, period in periods { period_sum(values, periods, at) == some(period.total) }
-}
-
 pub spec fn none_contradicted(frozen: [Int], periods: [Period]) -> Bool {
   every at, period in periods {
     if period_sum(frozen, periods, at) is some(sum) { sum == period.total }
   }
-}
-
-pub spec fn are_in_order(floor: Int?, ceiling: Int?) -> Bool {
-  if floor is some(least) and ceiling is some(most) { least <= most }
-}
-
-pub spec fn is_between(value: Int, floor: Int?, ceiling: Int?) -> Bool {
-  (if floor is some(least) { least <= value }) and (if ceiling is some(most) { value <= most })
 }
 
 // What the period at `at` adds up to, if each of its steps that isn't frozen is at `bound`.
@@ -100,20 +113,29 @@ pub spec fn all_in_reach(frozen: [Int], periods: [Period], floor: Int?, ceiling:
   every at in 0..periods.size { is_in_reach(frozen, periods, floor, ceiling, at) }
 }
 
-pub spec fn is_first_out_of_reach(
-  frozen: [Int],
-  periods: [Period],
-  floor: Int?,
-  ceiling: Int?,
-  at: Int,
-) -> Bool {
-  0 <= at < periods.size
-    and not is_in_reach(frozen, periods, floor, ceiling, at)
-    and all_in_reach(frozen, periods[..at], floor, ceiling)
+// These are about a series that comes back.
+
+pub spec fn meets_totals(values: [Int], periods: [Period]) -> Bool {
+  every at, period in periods { period_sum(values, periods, at) == some(period.total) }
 }
 
 pub spec fn begins_with(values: [Int], first: [Int]) -> Bool {
   first.size <= values.size and values[..first.size] == first
+}
+
+pub spec fn is_between(value: Int, floor: Int?, ceiling: Int?) -> Bool {
+  (if floor is some(least) { least <= value }) and (if ceiling is some(most) { value <= most })
+}
+
+spec fn are_between(values: [Int], floor: Int?, ceiling: Int?) -> Bool {
+  every value in values { is_between(value, floor, ceiling) }
+}
+
+spec fn are_marked_truly(statuses: [Status], periods: [Period], frozen: [Int]) -> Bool {
+  every step, status in statuses {
+    (status is :frozen) == (step < frozen.size)
+      and (status is :provisional) == (step >= frozen.size and step >= steps_in(periods))
+  }
 }
 
 pub spec fn is_positive(readings: [F64]) -> Bool {
@@ -134,14 +156,6 @@ pub spec fn is_called_for(method: Method, indicator: [F64]?, adjustment: Adjustm
   }
 }
 
-// Whether the path, the frozen values and any one total add up to a safe size, without their signs.
-spec fn is_modest(path: FloatPath, periods: [Period], frozen: [Int]) -> Bool {
-  room = rounding.safe_size
-    - rounding.gross(path.values)
-    - frozen.sum(value => rounding.magnitude(value))
-  room >= 0 and every period in periods { rounding.magnitude(period.total) <= room }
-}
-
 // Whether the values are the plain ones, with each from step `start` on rounded to the grain.
 spec fn is_rounded_from(
   values: [Int],
@@ -155,6 +169,93 @@ spec fn is_rounded_from(
     and every step in start..values.size {
       multiples.is_nearest(values[step], plain[step], grain, bounds)
     }
+}
+
+// These are about refusals.
+
+// Whether the input really has this fault, with these figures, and first at this place. Malformed
+// input comes first, with the grain last of all that, then a contradiction, and then a bound.
+spec fn is_deserved(refusal: Refusal, input: Input) -> Bool {
+  Input { periods, indicator, frozen, unfinished, floor, ceiling, grain } = input
+  match refusal {
+    :empty_period(at) => is_first_empty(periods, at)
+    :negative_unfinished => unfinished < 0
+    :too_many_steps =>
+      periods.sum(period => max(period.length, 0)) + max(unfinished, 0) > Size.max_items()
+    :no_level => periods.is_empty() and frozen.is_empty() and unfinished > 0
+    :indicator_size(expected, found) => expected == input.steps()
+      and indicator is some(readings)
+      and found == readings.size
+      and found != expected
+    :indicator_not_finite(step) =>
+      indicator is some(readings) and is_first_not_finite(readings, step)
+    :too_many_frozen(steps, count) => steps == input.steps() < frozen.size == count
+    :floor_above_ceiling(least, most) =>
+      floor == some(least) and ceiling == some(most) and least > most
+    :grain_below_one(number) => number == grain < 1 and Input { ..input, grain: 1 }.makes_sense()
+    :contradicted(_, _, _) | :below_floor(_, _, _) | :above_ceiling(_, _, _) =>
+      input.makes_sense() and blames_right_total(refusal, frozen, periods, floor, ceiling)
+    :out_of_range => input.has_no_fault()
+  }
+}
+
+pub spec fn is_first_empty(periods: [Period], at: Int) -> Bool {
+  0 <= at < periods.size and periods[at].length < 1 and none_empty(periods[..at])
+}
+
+pub spec fn is_first_not_finite(readings: [F64], step: Int) -> Bool {
+  0 <= step < readings.size
+    and not readings[step].is_finite()
+    and every reading in readings[..step] { reading.is_finite() }
+}
+
+pub spec fn is_first_out_of_reach(
+  frozen: [Int],
+  periods: [Period],
+  floor: Int?,
+  ceiling: Int?,
+  at: Int,
+) -> Bool {
+  0 <= at < periods.size
+    and not is_in_reach(frozen, periods, floor, ceiling, at)
+    and all_in_reach(frozen, periods[..at], floor, ceiling)
+}
+
+// Whether the refusal is of the first total that's contradicted, or if there's none, of the first
+// that's out of reach, and has its true figures.
+spec fn blames_right_total(
+  refusal: Refusal,
+  frozen: [Int],
+  periods: [Period],
+  floor: Int?,
+  ceiling: Int?,
+) -> Bool {
+  match refusal {
+    :contradicted(at, total, frozen_sum) => 0 <= at < periods.size
+      and total == periods[at].total
+      and period_sum(frozen, periods, at) == some(frozen_sum)
+      and frozen_sum != total
+      and none_contradicted(frozen, periods[..at])
+    :below_floor(at, total, least) => none_contradicted(frozen, periods)
+      and is_first_out_of_reach(frozen, periods, floor, ceiling, at)
+      and total == periods[at].total
+      and floor is some(bound)
+      and total < least == sum_at_bound(frozen, periods, at, bound)
+    :above_ceiling(at, total, most) => none_contradicted(frozen, periods)
+      and is_first_out_of_reach(frozen, periods, floor, ceiling, at)
+      and total == periods[at].total
+      and ceiling is some(bound)
+      and total > most == sum_at_bound(frozen, periods, at, bound)
+    else => false
+  }
+}
+
+// Whether the path, the frozen values and any one total add up to a safe size, without their signs.
+spec fn is_modest(path: FloatPath, periods: [Period], frozen: [Int]) -> Bool {
+  room = rounding.safe_size
+    - rounding.gross(path.values)
+    - frozen.sum(value => rounding.magnitude(value))
+  room >= 0 and every period in periods { rounding.magnitude(period.total) <= room }
 }
 
 spec fn has_huge(values: [Int]) -> Bool {
