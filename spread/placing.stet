@@ -18,6 +18,10 @@ type Placing { periods: [Period], index: Size, start: Size }
 
 Placing is Iterator {
   fn next(edit self) -> PlacedPeriod? {
+    // These show that a loop over the periods ends.
+    claim @periods.size == old @periods.size
+    claim if result is not none { old @index < @index <= @periods.size }
+
     Period { length, total } = try @periods.get(@index)
     period = PlacedPeriod { index: @index, start: @start, end: @start + length, total }
     @index += 1
