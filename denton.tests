@@ -1,8 +1,5 @@
 import ./model { Constraint }
-
-fn periods_of(pairs: [(Int, Int)]) -> List<Period> {
-  pairs.map(((length, total)) => Period { length, total })
-}
+import ./tests/helpers { periods_of }
 
 test "a steady rate stays level over periods of uneven length" {
   expect spread(periods_of([(3, 30), (1, 10), (5, 50)])).values == [10; 9]
@@ -231,12 +228,15 @@ test "a provisional value that doesn't fit in an Int is refused" {
 fn sentence_for(refusal: Refusal) -> Text { "{refusal}" }
 
 test sentence_for {
-  :empty_period(3)         => "period 3 has to have at least one step"
-  :negative_unfinished     => "the unfinished period can't have a negative number of steps"
-  :too_many_steps          => "the series has more steps than a list can hold"
-  :no_level                => "an unfinished period needs a total or a frozen value before it"
-  :indicator_size(7, 5)    => "the indicator's size is 5, but should be 7"
-  :indicator_not_finite(4) => "the indicator isn't a finite number at step 4"
-  :too_many_frozen(2, 3)   => "3 values are frozen, but the series' size is 2"
-  :out_of_range            => "the series needs a number that's too large to represent"
+  :empty_period(3)             => "period 3 has to have at least one step"
+  :negative_unfinished         => "the unfinished period can't have a negative number of steps"
+  :too_many_steps              => "the series has more steps than a list can hold"
+  :no_level                    => "an unfinished period needs a total or a frozen value before it"
+  :indicator_size(7, 5)        => "the indicator's size is 5, but should be 7"
+  :indicator_not_finite(4)     => "the indicator isn't a finite number at step 4"
+  :too_many_frozen(2, 3)       => "3 values are frozen, but the series' size is 2"
+  :out_of_range                => "the series needs a number that's too large to represent"
+  :below_floor(0, 100, 120)    => "period 0 has a total of 100, but the floor makes it at least 120"
+  :above_ceiling(1, 31, 30)    => "period 1 has a total of 31, but the ceiling makes it at most 30"
+  :floor_above_ceiling(11, 10) => "the floor of 11 is above the ceiling of 10"
 }

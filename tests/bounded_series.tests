@@ -2,6 +2,7 @@
 
 import denton { Adjustment, Period, Series }
 import random
+import ./helpers { week, weeks_of_readings }
 import ./reference
 
 data Case {
@@ -56,8 +57,7 @@ fn Case.exact_values(self, parts: Int = 1) -> List<Int> {
   Case { periods, readings, adjustment, frozen, floor, ceiling } = self
   var path = reference.exact_path_within(periods, readings, adjustment, frozen, floor, ceiling)
   path.denominator = path.denominator.mul_int(parts)
-  finished = reference.totals_of(periods).flat_map(total => path.rounded(total.start, total.end))
-  finished + path.rounded(finished.size, readings.size)
+  reference.rounded(path, periods)
 }
 
 // Numbers this small give many ties, and many values that only just touch a bound.
@@ -156,7 +156,7 @@ test "bounds that the benchmarked steps are inside change no firm value" (seed: 
 }
 
 test "a path that's just on its bounds is the same before and after publishing" (level: i32) {
-  readings = List.filled_by(28, day => if day % 7 < 5 { 0.3 } else { 0.1 })
+  readings = weeks_of_readings(4, 0.3, 0.1)
   periods = [Period { length: 7, total: 17 * Int(level) }; 3]
   expected = readings.map(reading => Int(level) * if reading == 0.3 { 3 } else { 1 })
   frozen = expected[..each(0, 7, 14, 21)]
@@ -319,9 +319,9 @@ test "between two bounds, numbers of any size are spread and not refused" (steps
 test "a floor of zero takes weekend readings of any tininess" {
   weekend = each(1e-20, 2.3e-308, 5e-324)
   weekday = each(1.0, 1e308)
-  readings = List.filled_by(28, day => if day % 7 < 5 { weekday } else { weekend })
+  readings = weeks_of_readings(4, weekday, weekend)
   periods = [500, 0, 500].map(total => Period { length: 7, total })
-  usual = List.filled_by(28, day => if day % 7 < 5 { 1.0 } else { 2.0.powi(-30) })
+  usual = weeks_of_readings(4, 1.0, 2.0.powi(-30))
   expect denton.spread(periods, readings, unfinished: 7, floor: 0).values
     == denton.spread(periods, usual, unfinished: 7, floor: 0).values
 }
@@ -334,12 +334,11 @@ test "a huge total doesn't blur a period that a shut one keeps it from" {
 
 // README.md gives this as a limit.
 test "a floor above a tiny reading's natural value raises its ratio, which the path follows" {
-  readings = List.filled_by(14, day => if day % 7 < 5 { 1.0 } else { 0.001 })
-  week = [Period { length: 7, total: 500 }]
-  expect denton.spread(week, readings, unfinished: 7, floor: 0).values[..7]
+  readings = weeks_of_readings(2)
+  expect denton.spread([week], readings, unfinished: 7, floor: 0).values[..7]
     == [100, 100, 100, 100, 100, 0, 0]
   drawn = Case {
-    periods: week,
+    periods: [week],
     readings,
     adjustment: :proportional,
     frozen: [],

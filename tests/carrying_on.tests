@@ -3,6 +3,7 @@
 
 import denton { Adjustment, Period }
 import random
+import ./helpers { usual_week, week, weeks_of_readings }
 import ./reference
 
 // Returns what follows the frozen values.
@@ -15,13 +16,6 @@ fn after(
 ) -> List<Int> {
   copy denton.spread(periods, indicator, adjustment, frozen, unfinished).values[frozen.size..]
 }
-
-fn weeks_of_readings(weeks: Int) -> List<F64> {
-  List.filled_by(7 * weeks, day => if day % 7 < 5 { 1.0 } else { 0.001 })
-}
-
-const week = Period { length: 7, total: 500 }
-const usual_week: List<Int> = [100, 100, 100, 100, 100, 0, 0]
 
 test "a weekend that was rounded doesn't spoil the provisional week after it" {
   frozen: List<Int> = each(usual_week, [100, 100, 100, 100, 99, 0, 1])
@@ -232,6 +226,6 @@ test "publishing changes no later figure, where the totals keep one difference o
 test "publishing changes no later figure, however tiny the weekend's readings are" (total: i32) {
   weekend = each(0.02, 1e-20, 2.3e-308, 5e-324)
   weekday = each(1.0, 1000.0, 1e308)
-  readings = List.filled_by(21, day => if day % 7 < 5 { weekday } else { weekend })
+  readings = weeks_of_readings(3, weekday, weekend)
   expect_unchanged([Period { length: 7, total }; 2], 7, readings, :proportional)
 }

@@ -1,10 +1,7 @@
 // A floor and a ceiling, in cases whose answers are known.
 
-import denton { Adjustment, Period, Refusal }
-
-fn periods_of(pairs: [(Int, Int)]) -> List<Period> {
-  pairs.map(((length, total)) => Period { length, total })
-}
+import denton { Adjustment }
+import ./helpers { periods_of }
 
 test "a period that's shut stays at the floor, and reshapes its neighbors" {
   periods = periods_of([(4, 400), (4, 0), (4, 400)])
@@ -79,14 +76,6 @@ test "malformed bounds are reported first, then a contradiction, and then a tota
   ) fails :floor_above_ceiling(11, 10)
   expect denton.spread([], floor: 11, ceiling: 10) fails :floor_above_ceiling(11, 10)
   expect denton.spread(periods, unfinished: -1, floor: 11, ceiling: 10) fails :negative_unfinished
-}
-
-fn sentence_for(refusal: Refusal) -> Text { "{refusal}" }
-
-test sentence_for {
-  :below_floor(0, 100, 120)    => "period 0 has a total of 100, but the floor makes it at least 120"
-  :above_ceiling(1, 31, 30)    => "period 1 has a total of 31, but the ceiling makes it at most 30"
-  :floor_above_ceiling(11, 10) => "the floor of 11 is above the ceiling of 10"
 }
 
 test "the floor may equal the ceiling, at any size" {

@@ -68,6 +68,12 @@ pub fn best_path(
   frozen.map(value => F64(value)) + path[frozen.size..path.size - overall.size] + overall
 }
 
+// Rounds each period of the path by itself, and then the unfinished one.
+pub fn rounded(path: ExactPath, periods: [Period]) -> List<Int> {
+  finished = totals_of(periods).flat_map(total => path.rounded(total.start, total.end))
+  finished + path.rounded(finished.size, path.numerators.size)
+}
+
 // Returns the provisional values if the last period is frozen in part but not whole, or else none
 // of them.
 fn overall_values(

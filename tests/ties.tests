@@ -62,9 +62,9 @@ test "a tie in decimals is seen at any level where floats keep it within 1/16" {
 // Expects just the values that exact arithmetic gives.
 fn expect_exact(periods: [Period], readings: [F64], adjustment: Adjustment, frozen: [Int] = []) {
   path = reference.exact_path(periods, readings, adjustment, frozen)
-  finished = reference.totals_of(periods).flat_map(total => path.rounded(total.start, total.end))
-  expect denton.spread(periods, readings, adjustment, frozen, readings.size - finished.size).values
-    == finished + path.rounded(finished.size, readings.size)
+  unfinished = readings.size - periods.sum(period => period.length)
+  expect denton.spread(periods, readings, adjustment, frozen, unfinished).values
+    == reference.rounded(path, periods)
 }
 
 // Numbers this small give many ties, of both signs, and nothing that floats could mistake for one.
