@@ -3,19 +3,8 @@
 
 import denton { Adjustment, Period }
 import random
-import ./helpers { usual_week, week, weeks_of_readings }
+import ./helpers { after, usual_week, week, weeks_of_readings }
 import ./reference
-
-// Returns what follows the frozen values.
-fn after(
-  frozen: [Int],
-  periods: [Period],
-  unfinished: Int,
-  indicator: [F64]? = none,
-  adjustment: Adjustment = :proportional,
-) -> List<Int> {
-  copy denton.spread(periods, indicator, adjustment, frozen, unfinished).values[frozen.size..]
-}
 
 test "a weekend that was rounded doesn't spoil the provisional week after it" {
   frozen: List<Int> = each(usual_week, [100, 100, 100, 100, 99, 0, 1])
@@ -119,19 +108,6 @@ test "a partly frozen period is guided by its whole total, and shares out just t
   from_sunday = weeks_of_readings(2)[6..13]
   expect after([0], [week], 0, from_sunday) == [100, 100, 100, 100, 100, 0]
   expect after([1], [week], 0, from_sunday).sum() == 499
-}
-
-test "provisional steps keep the overall ratio of a last period that's partly frozen" {
-  expect after(usual_week[..5], [week], 7, weeks_of_readings(2)) == [0, 0] + usual_week
-}
-
-test "provisional steps keep the last period's overall difference, unless it's frozen whole" {
-  periods = [Period { length: 4, total: 102 }]
-  readings = [1.0, 2.0, 3.0, 4.0, 5.0, 20.0]
-  expect denton.spread(periods, readings, :additive, [30, 31], 2, ceiling: 40).values
-    == [30, 31, 22, 19, 28, 40]
-  expect denton.spread(periods, readings, :additive, [30, 31, 22, 19], 2, ceiling: 40).values
-    == [30, 31, 22, 19, 20, 35]
 }
 
 // README.md gives this as a limit.

@@ -1,6 +1,8 @@
-// Provisional values in round numbers, in cases whose answers are known.
+// Provisional values in round numbers.
 
 import denton { Period, Refusal }
+import random
+import ./cases { Case, drawn_case }
 
 fn one_period(length: Int, total: Int) -> List<Period> { [Period { length, total }] }
 
@@ -93,3 +95,21 @@ test "a bad grain is reported after other malformed input, and before any refusa
 }
 
 expect "{Refusal.grain_below_one(-5)}" == "the grain is -5, but has to be at least 1"
+
+test "a grain moves just the provisional values, to the nearest multiples inside the bounds" (
+  seed: Int,
+) {
+  var rng = random.new(seed)
+  bounded = drawn_case(edit rng, 5, each(3, 12, 100))
+  drawn = each(bounded, Case { ..bounded, floor: none, ceiling: none })
+  grain = rng.between(1, 20)
+  var expected = drawn.spread()
+  for step, edit value in expected.values {
+    if expected.statuses[step] is not :provisional { continue }
+    around = List.filled_by(4 * grain, at => value - 2 * grain + at)
+    inside = around.filter(number => number % grain == 0 and drawn.allows(number))
+    value = inside.min_by(number => ((number - value).abs(), -number.abs())) else value
+  }
+
+  expect drawn.spread(grain) == expected
+}

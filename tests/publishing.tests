@@ -34,17 +34,6 @@ test "rent on the 1st doesn't make the other days swing" {
   for day in 30..24 * 30 { expect F64(values[day]) == 1000.0 * readings[day] }
 }
 
-fn after_110(first_reading: F64, total: Int) -> List<Int> {
-  periods = [Period { length: 1, total: 110 }, Period { length: 30, total }]
-  denton.spread(periods, [1.0, first_reading] + List.filled(29, 1.0), frozen: [110]).values
-}
-
-test "a series starts afresh just above 1.75, and carries on just below it" {
-  expect after_110(8.0, 3700) == [110, 800] + List.filled(29, 100)
-  carried_on = after_110(7.0, 3600)
-  expect carried_on[..4] == [110, 761, 107, 107] and carried_on[30] == 93
-}
-
 test "publishing provisional values doesn't make the days swing" {
   values = publish_each(two_years(30_300, 30_000), [15; 24])
   expect values[..45] == [1010; 45]

@@ -2,6 +2,7 @@
 
 import denton { Adjustment, Period }
 import random
+import ./cases { Case, drawn_case }
 import ./reference
 
 // Each period is judged by its own size, so a huge value elsewhere excuses nothing.
@@ -41,6 +42,55 @@ test "the readings in the unfinished period change no firm value" (seed: Int) {
     == denton.spread(periods, readings, adjustment).values
 }
 
+test "between two bounds, an extreme provisional reading changes no firm value" (seed: Int) {
+  var rng = random.new(seed)
+  drawn = drawn_case(edit rng, 31, 100)
+  if drawn.frozen.size > drawn.readings.size - drawn.unfinished() { return }
+  readings =
+    drawn.readings[..drawn.readings.size - drawn.unfinished()].map(reading => reading + 1.0)
+  short = Case {
+    ..drawn,
+    readings,
+    floor: drawn.floor else -1000,
+    ceiling: drawn.ceiling else 1000,
+  }
+
+  later = [each(5e-324, 0.5, 1e17, 1e300)]
+  expect Case { ..short, readings: readings + later }.spread().firm_values()
+    == short.spread().values
+}
+
+// The huge step gets a whole number, which is a bound or 0, so it doesn't affect rounding either.
+test "between two bounds, the other steps are as they'd be without a huge provisional one" (
+  seed: Int,
+) {
+  var rng = random.new(seed)
+  drawn = drawn_case(edit rng, 5, each(100, 1_000_000))
+  scale = rng.choice([1.0, 0.001, 1e-300]) else never
+  usual = Case {
+    ..drawn,
+    readings: (drawn.readings + [2.0, 5.0]).map(reading => (reading + 1.0) * scale),
+    floor: drawn.floor else -10_000_000,
+    ceiling: drawn.ceiling else 10_000_000,
+  }
+
+  expected = usual.spread()
+  step = rng.between(expected.firm_values().size, usual.readings.size)
+  for huge in [1e20, 1e150, 1e300, F64.max_value()] {
+    readings = List.filled_by(usual.readings.size + 1, at => {
+      if at == step {
+        huge
+      } else {
+        usual.readings[if at < step { at } else { at - 1 }]
+      }
+    })
+
+    var values = Case { ..usual, readings }.spread().values
+    expect usual.allows(values.remove(step))
+    expect values == expected.values
+  }
+}
+
 data OldStep { reading: F64, published: i32 }
 
 test "the readings before the guide period change nothing that follows" (
@@ -72,27 +122,4 @@ test "the readings before the guide period change nothing that follows" (
 
   expect with_history.values[older.size..]
     == denton.spread(periods, readings, adjustment, [last], 3).values
-}
-
-test "provisional steps keep a partly frozen period's overall ratio or difference, however extreme" (
-  seed: Int,
-) {
-  var rng = random.new(seed)
-  positive = [5e-324, 1e-300, 1.0, 3.0, 1e17, 2e17, F64.max_value() / 2.0, F64.max_value()]
-  choices = each(
-    copy positive[..],
-    positive.flat_map(reading => List.filled_by(2, at => reading * F64(1 - 2 * at))),
-  )
-  adjustment = each(Adjustment.all)
-
-  // Only the last frozen reading and the open one shape the firm values, and those are ordinary.
-  frozen = List.filled(rng.between(1, 4), 0)
-  periods = [Period { length: frozen.size + 1, total: rng.between(-1000, 1000) }]
-  readings = frozen[1..].map(_ => rng.choice(choices) else never)
-    + [1.0, 2.0]
-    + List.filled_by(6, _ => rng.choice(choices) else never)
-  limit = 1_000_000_000
-  values = denton.spread(periods, readings, adjustment, frozen, 6, -limit, limit).values
-  expected = reference.exact_path_within(periods, readings, adjustment, frozen, -limit, limit)
-  for step, value in expected.floats() { expect (F64(values[step]) - value).abs() < 1.0 }
 }

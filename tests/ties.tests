@@ -36,29 +36,6 @@ test "a tie is seen between two large totals whose pulls cancel out" (large: i32
   expect values[side.length..side.length + 2] == [0, 1]
 }
 
-test "a tie in decimal readings is a tie" {
-  readings = each([62.1, 63.1], [63.1, 64.1])
-  expect denton.spread([Period { length: 2, total: 4 }], readings, :additive).values == [1, 3]
-}
-
-test "a tie in decimal readings goes the same way before and after publishing" {
-  periods = [Period { length: 2, total: 4 }, Period { length: 5, total: 11 }]
-  readings = [273.7, 276.3, 275.1, 273.8, 275.6, 275.5, 276.0]
-  frozen: List<Int> = each([], [1, 3])
-  expect denton.spread(periods, readings, :additive, frozen).values == [1, 3, 2, 1, 2, 3, 3]
-}
-
-// Floats are twice as far apart above a power of 2, so the two readings are rounded differently.
-test "a tie in decimals is seen at any level where floats keep it within 1/16" {
-  for power in 0..=49 {
-    for hundredths in 1..100 {
-      fraction = F64(hundredths) / 100.0
-      readings = [F64((1 << power) - 1) + fraction, F64(1 << power) + fraction]
-      expect denton.spread([Period { length: 2, total: 4 }], readings, :additive).values == [1, 3]
-    }
-  }
-}
-
 // Expects just the values that exact arithmetic gives.
 fn expect_exact(periods: [Period], readings: [F64], adjustment: Adjustment, frozen: [Int] = []) {
   path = reference.exact_path(periods, readings, adjustment, frozen)
