@@ -1,34 +1,66 @@
 # denton
-A Stet package that turns coarse totals, such as bills or quarterly accounts, into a smooth daily or monthly series of whole numbers. It uses Denton benchmarking (first differences, with Cholette's free start) to follow an optional indicator with no jumps at the boundaries, and then rounds within each period. It can keep the series between a floor and a ceiling, and give provisional values in round numbers.
+Bills arrive every few weeks and accounts close each quarter, but you may need a figure for every day or month. This Stet package spreads each total over its days, as whole numbers that add up to it exactly, and avoids jumps from one bill to the next.
 
-Add it to a project with `stet add PATH/TO/THIS/FOLDER local/denton`.
+If you have a finer series that moves in a similar way, such as how cold each day was, the figures follow it. That series is called the *indicator*. The method is Denton benchmarking.
+
+## Spread, publish, and spread again
+Add the package to your project with `stet add PATH/TO/THIS/FOLDER local/denton`. There's one function to call, which is `spread`.
 
 ```stet
 import local/denton { Period }
 
 fn main() {
-  // Two bills, for 3 days and for 2, and then 2 days that haven't been billed yet.
-  bills = [Period { length: 3, total: 300 }, Period { length: 2, total: 260 }]
-  cold = [9.0, 10.0, 12.0, 11.0, 10.0, 8.0, 9.0]
-  series = denton.spread(bills, cold, frozen: [84], unfinished: 2)
+  // This is the indicator, with a reading for each day.
+  cold = [9.0, 10.0, 12.0, 11.0, 10.0, 8.0, 9.0, 7.0]
 
-  Console.print("{series.method}")  // This is where a fallback is reported.
-  for day, value in series.values { Console.print("{value} {series.statuses[day].name}") }
+  // Two bills have come, for 3 days and for 2. The 2 days since then haven't been billed.
+  var bills: List<Period> = [Period { length: 3, total: 300 }, Period { length: 2, total: 260 }]
+  first = denton.spread(bills, cold[..7], unfinished: 2)
+  Console.print("{first.values} by {first.method}")
+
+  published = first.firm_values()
+  Console.print("{published} is published")
+
+  // The next bill covers those 2 days and one more.
+  bills.push(Period { length: 3, total: 270 })
+  second = denton.spread(bills, cold, frozen: published)
+  Console.print("{second.values} by {second.method}")
 }
 ```
 ```text
-proportional adjustment
-84 frozen
-94 benchmarked
-122 benchmarked
-132 benchmarked
-128 benchmarked
-103 provisional
-115 provisional
+[81, 94, 125, 132, 128, 102, 115] by proportional adjustment
+[81, 94, 125, 132, 128] is published
+[81, 94, 125, 132, 128, 94, 100, 76] by proportional adjustment
 ```
-demo/main.stet starts from dated bills, and publishes twice. Build it with `stet build demo/main.stet -o tmp/demo`.
+1. **Spread the bills that you have.** Each is a `Period`, with a length and a total. Days that have no bill yet are `unfinished`, and their figures are *provisional*, which means that they're only a guess.
+2. **Publish `firm_values()`, and keep them.** They're all of the figures but the provisional ones.
+3. **When the next bill arrives, spread all of the bills again,** and pass what you've published as `frozen`. Those figures stay as they are, and the new bill replaces the guesses.
 
-## What to pass to `spread`
+Before you rely on the figures, know these three things:
+- **Figures can be negative,** even if every input is positive. Pass `floor: 0` if yours mustn't be.
+- **Look at the `method`.** The figures normally follow the indicator in proportion, which is called *proportional adjustment*. If any reading is zero or negative, they follow its rises and falls instead, and `method` reports that fallback.
+- **`spread` can fail with a `Refusal`,** which prints as a sentence. For example, it refuses a bill that your published figures contradict.
+
+demo/main.stet does the same job with dated bills. Build it with `stet build demo/main.stet -o tmp/demo`.
+
+## What's proved, and what's only tested
+Stet proves these for every input:
+- There's a figure for each day, and each bill's figures add up exactly to its total.
+- The figures that you've published come back unchanged, and a total that they contradict is refused.
+- Every other figure is within your floor and ceiling. Rounding enforces that on every call.
+- Exactly the figures that are neither published nor backed by a bill are marked provisional, and `firm_values()` returns all the others.
+- Proportional adjustment is used exactly when it's asked for and every reading is positive. A fallback is reported, with the first reading that caused it.
+- Malformed input is always refused, for a fault that it really has.
+- No input causes a panic, short of running out of memory.
+
+**The series' shape is only tested.** Tests compare it with an exact solution of the textbook equations, to check that it's the smoothest one and that the whole numbers follow it. It's also only tested that publishing after each bill settles down, and that a series which fits in Ints isn't refused as too large. It isn't proved that a call finishes, or how soon.
+
+The last two sections of the fine print say more about both.
+
+## The fine print
+The package first finds an unrounded *path*, by Denton's first differences with Cholette's free start. It then rounds that path within each period.
+
+### What to pass to `spread`
 Time is counted in steps, such as days or months, from 0 at the start of the first period.
 
 | Argument | Default | Meaning |
@@ -36,12 +68,12 @@ Time is counted in steps, such as days or months, from 0 at the start of the fir
 | `periods` | | Each has a `length` in steps and a whole-number `total`, and begins where the last one ended. Use a smaller unit, such as cents, for finer figures. |
 | `indicator` | none | A finite number for every step, including frozen and unfinished ones. With none, the series is as level as it can be. |
 | `adjustment` | `:proportional` | `:proportional` preserves the indicator's rates of growth. `:additive` preserves its rises and falls. |
-| `frozen` | `[]` | The values that have been published, from step 0 on. They may end partway through a period. |
+| `frozen` | `[]` | The values that have been published, from step 0 on. They may end partway through a period, or reach into the unfinished one. |
 | `unfinished` | 0 | The number of steps after the last period. They keep the latest ratio to the indicator, or the latest difference from it. If the last period is partly frozen, they keep its overall one (see Publishing after each bill). |
 | `floor`, `ceiling` | none | The least and the most that a value may be, unless it's frozen. Each is one whole number, of either sign. They may be equal. |
 | `grain` | 1 | Provisional values are rounded to multiples of this whole number, such as 10 or 100. |
 
-## What comes back
+### What comes back
 - `values` has an Int for each step. **With no floor, values can be negative,** even if every input is positive, where a very small total sits beside a large one, or beside a period whose readings are tiny for its total. So don't replace an indicator's zeros with tiny numbers to avoid a fallback.
 - `statuses` says whether each is `:frozen`, `:benchmarked` or `:provisional`. Later totals can reshape benchmarked values, so once you've published `firm_values()`, which leaves out the provisional ones, pass them as `frozen`.
 - **Provisional values can be negative after a sharp fall.** Totals of 3,000 and 300 over 30 steps each are followed by -12 -13 -12, or by 0 0 0 with a floor of 0. **They can be inflated after a period of tiny readings.** A total of 300 over 30 readings of 0.01, followed by readings of 0.01, 2 and 10, gives 10, 2000 and 10000.
@@ -63,9 +95,7 @@ Or it fails with a `Refusal`, which prints as a sentence:
 
 Malformed input is reported first, with a bad grain after any other fault, then the first contradiction, and then the first total that's out of reach.
 
-Time and memory are linear. Ten million steps in 30-step periods take about half a second. Where bounds hold steps back, a million steps in such periods take about half a second, and ten years of hours about a tenth of one. Longer periods then take somewhat longer for each step, whatever the bound is. Nothing limits the number of steps but memory, so check lengths that come from strangers.
-
-## A floor and a ceiling
+### A floor and a ceiling
 Gas can't be un-burned, so give it a floor of zero:
 
 ```stet
@@ -93,7 +123,7 @@ They have limits:
 - **The bounds are the same for every step.** They can't follow a capacity that changes.
 - **Publishing part of a period can put its total out of reach.** With 60 60 frozen and a floor of 0, a total of 100 is refused, where with no floor the other steps would share -20.
 
-## Provisional values in round numbers
+### Provisional values in round numbers
 Readers take all four digits of 2468 for measured. With a grain of 100, it says 2500 until the bill comes:
 
 ```stet
@@ -114,7 +144,7 @@ Each provisional value becomes the multiple that's nearest to the whole number y
 - **The floor and the ceiling come first.** A value becomes the nearest multiple that's inside them. So above, a ceiling of 2480 would give 2400 for 2468, and a floor of 1 would give 100 for 37. If there's no multiple between them, the values stay as they'd be with no grain.
 - **Each value is rounded alone,** so equal values stay equal, but their sum can drift. With a grain of 10, 25 25 25 becomes 30 30 30.
 
-## Carrying on from frozen values
+### Carrying on from frozen values
 The last frozen value was rounded, so the package guesses what it was before. Except where the next section's rules apply, there's one rule for every method:
 1. Its *guide period* is the period that it's in, or the last period if it's in the unfinished one.
 2. Its *steady value* is what it would get, unrounded, from spreading the guide period's whole total at one ratio to the indicator. With additive adjustment or a fallback that's at one difference from the indicator, and with no indicator it's an even share.
@@ -131,7 +161,7 @@ The rule has limits:
 - **The steady value is a guess.** It ignores any trend within the guide period, so where the totals don't keep one ratio, publishing can still change later figures.
 - **A guide period whose readings are all tiny for its total has a huge ratio,** which is carried on even from a published 0. As with nothing frozen, that can give huge values or `:out_of_range`.
 
-## Publishing after each bill
+### Publishing after each bill
 A period that starts too high has to end too low, to meet its total. If that's published, the next starts too low, and the swing can grow each time. Two rules stop that. So if your totals settle at one ratio to the indicator, and no bound holds a step back, then publishing once after each bill settles at that ratio too, apart from rounding. Publish provisional values with every bill, or with none.
 
 **A proportional series starts afresh where its readings come early.**
@@ -151,23 +181,20 @@ The rules have limits:
 - **So can publishing provisional values with only some of the bills.** With 20 days after every second bill, that month ends with -3,470.
 - **Rounding a period's last value can keep up a swing,** of up to about 2 in that value. That's a lot if it's tiny. With readings of 5, then 28 of 1, then 0.001, and totals of 66,002 and then 33,001, months that should end 1000 1 end 1645 2 and 355 0 in turn. Use a smaller unit.
 
-## Accuracy
+### Time and memory
+Time and memory are linear. Ten million steps in 30-step periods take about half a second. Where bounds hold steps back, a million steps in such periods take about half a second, and ten years of hours about a tenth of one. Longer periods then take somewhat longer for each step, whatever the bound is. Nothing limits the number of steps but memory, so check lengths that come from strangers.
+
+### Accuracy
 The totals, the bounds and the refusals for them are exact at any size. The path is found in floats, so its error is about 1 part in 10¹³ of the values' sum, or of the sum of an additive indicator's movements if that's larger.
 - **Ties.** A running sum that's within its estimated float error of a half, and at most 1/16 from it, is rounded as a tie, so its unit goes to the later step. A level period comes out just as exact fractions would give it, while its total times its length is under 10¹⁴. The estimate grows with the square root of a period's length, and passes 1 part in 10¹³ at about 10,000 steps.
 - **Decimal readings.** A tie in your decimals is a tie. With additive adjustment, adding one whole number to every reading changes no value while the readings have **at most 15 digits,** when they're all written to the same number of places, or are whole numbers up to 2⁵³. Longer ones, such as the 0.30000000000000004 that float arithmetic can leave, add up to about 1 part in 10¹⁵ of a reading to each step's estimated error. Their ties are still seen within 1/16, but a near miss can count as one too. And where values are about 10¹⁰ or more, a number that takes readings across zero changes the float error, which can move a unit.
 - **Publishing.** With values of about 10¹⁰ or more, a running sum can be so near a tie that it's rounded one way before publishing and the other way after, which moves a unit. From about 10¹⁵, floats can't tell a gap from 1, so the series carries on from the published value, or past 2⁵³ from the float that's nearest to it.
-- **A very wide indicator** isn't refused for its width. The error of a proportional path can be as many times larger as the largest reading is than the smallest, from the last frozen step on. A provisional reading counts only for its own step. An indicator that spans about 15 orders of magnitude can lose the shape within a period, where huge pulls cancel out. Beyond that, or with an additive range over 10³⁰, the error alone can cause `:out_of_range`. That's rare, until floats overflow at nearly 300 orders.
+- **A very wide indicator** isn't refused for its width. The error of a proportional path can be as many times larger as the largest reading is than the smallest, from the last frozen step on. A provisional reading counts only for its own step. An indicator that spans about 15 orders of magnitude can lose the shape within a period, where huge pulls cancel out. Totals of 7, 5 and 7 over 1, 2 and 1 steps, with readings of 1, 10¹⁷, 10¹⁷ and 1, give -20 and 25 in the middle, where the exact answer is 2 and 3. Beyond that, or with an additive range over 10³⁰, the error alone can cause `:out_of_range`. That's rare, until floats overflow at nearly 300 orders.
 - **Bounds.** The path inside them is found by a search, which takes about ten rounds or fewer. An indicator that spans more than about 15 orders of magnitude loses the shape more often there, above all with a floor that raises a tiny reading's ratio. The search then stops after 200 rounds at most, and the values still meet the totals and the bounds. A path that passes a bound by no more than its estimated float error counts as inside it, and rounding brings it in.
 
-## What's proved
-These hold for every input. **The series' shape isn't proved.** It's only tested that the unrounded path is the best one by the reported method, and that the whole numbers follow it. Nor is it proved that a call finishes, or how soon.
-
+### More that's proved
 When a series comes back:
-- It has a value for each step, and each period's values add up exactly to its total.
-- It begins with the frozen values, unchanged.
-- Every other value is within the floor and the ceiling. Rounding enforces that on every call.
-- Exactly the values that were passed as frozen are marked frozen, and exactly the unfinished period's other values are marked provisional. `firm_values()` returns all but the provisional ones.
-- Proportional adjustment is used exactly when it's asked for and the indicator is positive throughout. A fallback is reported, with the first step that caused it.
+- Exactly the values that were passed as frozen are marked frozen.
 - A grain changes no frozen or benchmarked value, no status and not the method, and moves no value by as much as a whole grain.
 - Each provisional value is the multiple of the grain, inside the bounds, that's nearest to its value with no grain, and a tie goes away from zero. If there's no multiple inside them, it's unchanged.
 - Unless the series starts afresh, the number that's chosen to carry on from is less than 1 from the last frozen value, as floats measure it. That's checked on every call. That it's the right number, that the series then follows it, and when it starts afresh, are only tested.
@@ -181,17 +208,28 @@ When input is refused:
   - That path, the frozen values and the largest total add up to over 4 × 10¹⁸, without their signs.
   - The grain is above 1, and a provisional value is over 4 × 10¹⁸ from zero.
 
-No input causes a panic, short of running out of memory.
+### What the tests cover
+None of this is proved. The first list is about the values before any grain, which are compared with an exact solution in big integers.
+- The path is the best one, by each method. That's tried on generated series of up to 12 steps, and of 3 to 8 uneven periods from a week to a year of days. Longer series are checked against known answers.
+- The path is the best one inside the bounds, and provisional steps are cut to them. That's tried on up to 3 periods of 5 steps, ties included. The solver alone is compared on periods of up to 31 steps. On periods of up to 2,000, it's checked in floats that no move between two steps improves the path.
+- The path carries on from the steady value just when the rule says so, with any number of steps frozen.
+- The series starts afresh, and provisional steps keep an overall ratio or difference, just when those rules say so.
+- Rounding leaves each value within 1 of the path, and each running sum within a half, apart from float error.
+- A tied unit goes to the later step. Additive ties are also compared with exact decimals.
+- The estimate of float error, which ties rely on, covers the real error. That's tried on periods of up to 366 steps, with indicators that span up to 12 orders of magnitude, and on periods of up to 35,040 steps whose readings repeat.
+- One huge reading leaves each period as accurate as the size of its own values allows.
+- A series whose exact values fit in Ints isn't refused as `:out_of_range`, short of the limits under Accuracy. That's tried near an Int's limit, on extreme numbers, and on a fixed sample of very wide indicators.
 
-## What's only tested
-These are about the values before any grain, which are compared with an exact solution of the textbook equations, in big integers.
-- That the path is the best one: on generated series of up to 12 steps, and of 3 to 8 uneven periods from a week to a year of days, by each method. Longer series are checked against known answers.
-- That the path is the best one inside the bounds, and that provisional steps are cut to them: on generated series of up to 3 periods of 5 steps, ties included. The solver alone is compared on periods of up to 31 steps, and in floats it's checked on periods of up to 2,000 that no move between two steps improves the path.
-- That the path carries on from the steady value just when the rule says so, with any number of steps frozen.
-- That the series starts afresh, and that provisional steps keep an overall ratio or difference, just when those rules say so.
-- That rounding leaves each value within 1 of that path, and each running sum within a half, apart from float error.
-- That a tied unit goes to the later step. That relies on the estimate of float error covering the real one, which is tested on periods of up to 366 steps, with indicators that span up to 12 orders of magnitude, and on periods of up to 35,040 steps whose readings repeat. Additive ties are also compared with exact decimals.
-- That one huge reading leaves each period as accurate as the size of its own values allows.
-- That a series whose exact values fit in Ints isn't refused as `:out_of_range`, short of the limits under Accuracy. It's tried near an Int's limit, on extreme numbers, and on a fixed sample of very wide indicators.
-
-It's also only tested that publishing after each bill settles, that adding a whole number to additive readings changes no value, that a huge provisional reading disturbs no other step, that totals at a bound take about as long whatever the bound is, that bounds which the path is inside change no firm value, that a series between two bounds isn't refused as `:out_of_range` (with readings that span up to 76 orders of magnitude), that a grain causes `:out_of_range` only if a multiple that's needed doesn't fit, that a refund is spread as the charge was, that publishing changes no later figure where the totals keep one ratio or difference, that values and readings before the guide period shape nothing, that extreme readings in frozen history don't get an ordinary series refused, that the unfinished period's readings change no firm value except by a fallback, and that refusals and methods print the right words.
+These are tested without that solution:
+- Publishing after each bill settles.
+- Publishing changes no later figure where the totals keep one ratio or difference.
+- Values and readings before the guide period shape nothing.
+- An extreme reading in frozen history doesn't get an ordinary series refused, unless provisional steps keep an overall ratio or difference that it's part of.
+- The unfinished period's readings change no firm value, except by a fallback, and a huge provisional reading disturbs no other step.
+- Adding a whole number to additive readings changes no value.
+- A refund is spread as the charge was.
+- Bounds that the path is already inside change no firm value.
+- A series between two bounds isn't refused as `:out_of_range`, with readings that span up to 76 orders of magnitude.
+- Totals at a bound take about as long whatever the bound is.
+- A grain causes `:out_of_range` only if a multiple that's needed doesn't fit.
+- Refusals and methods print the right words, and this page's examples print what it shows.
