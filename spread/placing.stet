@@ -58,8 +58,6 @@ fn open_spans(periods: [Period], frozen: [Int]) -> List<Span> {
   var spans = List<Span>()
   spans.reserve(periods.size + 1)
   for period in placed(periods) {
-    invariant _rest.periods == periods
-
     if period.end <= frozen.size { continue }
     rest = period.total - rounding.wide_sum(frozen_in(period, frozen))
     spans.push(Span { start: max(period.start, frozen.size), end: period.end, total: F64(rest) })

@@ -24,11 +24,17 @@ fn round_path(path: FloatPath, periods: [Period], frozen: [Int], bounds: Bounds)
 
   var values = copy frozen
   values.reserve(path.values.size - frozen.size)
-  for PlacedPeriod { start, end, total, .. } in placed(periods) {
+  for period in placed(periods) {
     invariant _rest.periods == periods and values.size == max(_rest.start, frozen.size)
     invariant begins_with(values, frozen) and meets_totals(values, periods[.._rest.index])
     invariant bounds.allow_all(values[frozen.size..])
 
+    PlacedPeriod { start, end, total, .. } = period
+
+    // This links the period's steps to `meets_totals`, which is otherwise slow to prove.
+    prove start == steps_in(periods[..period.index])
+      and end == start + periods[period.index].length
+      and total == periods[period.index].total
     if end > values.size {
       rest = total - rounding.wide_sum(values[start..])
       first = values.size
@@ -42,6 +48,10 @@ fn round_path(path: FloatPath, periods: [Period], frozen: [Int], bounds: Bounds)
         rounding.round_to_total(path.values[first..end], path.errors[first..end], rest, bounds)
       values.append(rounded else fail :out_of_range)
     }
+
+    // This period meets its total, and those before it still do.
+    prove period_sum(values, periods, period.index) == some(total)
+    prove meets_totals(values, periods[..period.index])
   }
 
   provisional = rounding.round(path.values[values.size..], path.errors[values.size..], bounds)
